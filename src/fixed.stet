@@ -1,0 +1,54 @@
+// Fixed-point numbers with 62 bits after the point, held in an Int. Products are 128 bits wide
+// until they're rounded.
+
+pub const fraction_bits = 62
+pub const one = 1 << fraction_bits
+
+// A number from -2 up to 2, in units of 2^-62.
+pub type Fixed = Int
+
+// Scales a number, which may be whole or Fixed, and rounds to the nearest with ties going up.
+pub fn mul(number: Int, factor: Fixed) -> Int {
+  Int((i128(number) * factor + one / 2) >> fraction_bits)
+}
+
+// Returns a * b / c, rounded toward zero. The result has to fit in an Int.
+pub fn mul_div(a: Int, b: Int, c: Int) -> Int {
+  require b >= 0, c > 0
+
+  // The processor divides 128 bits by 64 in one instruction, which an i128's `/` doesn't use.
+  product = i128(a.abs()) * b
+  (quotient, _) = u64(product >> 64).div_wide(u64.wrap(product), u64(c))
+  if a < 0 { -Int(quotient) } else { Int(quotient) }
+}
+
+// Returns a / b as a Fixed, rounded toward zero.
+pub fn div(a: Int, b: Int) -> Fixed {
+  require b > 0
+
+  mul_div(a, one, b)
+}
+
+// Returns the square root of numerator / denominator, rounded down. Taking a ratio keeps a small
+// root's bits, which would be lost if its square were rounded to a Fixed first.
+pub fn sqrt_of_ratio(numerator: Int, denominator: Int) -> Fixed {
+  require 0 <= numerator <= denominator, denominator > 0
+
+  scaled = i128(numerator) * one
+  square = scaled / denominator * one + scaled % denominator * one / denominator
+  wide_sqrt(square)
+}
+
+fn wide_sqrt(square: i128) -> Int {
+  require 0 <= square <= i128(one) * one
+
+  high = u64(square >> 64)
+  if high == 0 { return Int(u64(square).isqrt()) }
+
+  // The leading 63 or 64 bits give half of the root's bits. One Newton step gives the rest, and
+  // lands on the root or just above it.
+  shift = (high.bit_width() + 1) / 2
+  rough = i128(u64(square >> (2 * shift)).isqrt()) << shift
+  root = (rough + square / rough) / 2
+  Int(if root * root > square { root - 1 } else { root })
+}

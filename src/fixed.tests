@@ -1,0 +1,45 @@
+import big { Integer }
+
+test "a product is rounded to the nearest" {
+  expect mul(10, one / 4) == 3
+  expect mul(-10, one / 4) == -2
+  expect mul(one, -one) == -one
+  expect mul(Int.max_value(), one) == Int.max_value()
+}
+
+test div {
+  1, 3  => 1_537_228_672_809_129_301
+  -1, 3 => -1_537_228_672_809_129_301
+  0, 7  => 0
+}
+
+test "known roots" {
+  expect sqrt_of_ratio(0, 1) == 0
+  expect sqrt_of_ratio(1, 1) == one
+  expect sqrt_of_ratio(1, one) == 1 << 31
+  expect sqrt_of_ratio(1, 2) == 3_260_954_456_333_195_553
+}
+
+type Magnitude = Int where 0 <= it <= one
+
+test "mul_div agrees with 128-bit division" (a: Magnitude, b: Magnitude, c: Magnitude) {
+  divisor = max(max(b, c), 1)
+  signed = a * each(1, -1)
+  expect mul_div(signed, b, divisor) == i128(signed) * b / divisor
+}
+
+test "a root agrees with big integers" (a: Magnitude, b: Magnitude) {
+  (numerator, denominator) = (min(a, b), max(max(a, b), 1))
+  scaled = Integer.from_int(numerator).shl(2 * fraction_bits)
+  square = scaled.div_rounded(Integer.from_int(denominator), :floor) else panic("it isn't zero")
+  expect square.magnitude.sqrt().to_u64() == u64(sqrt_of_ratio(numerator, denominator))
+}
+
+test "roots of every width are exact on both sides of a square" {
+  for bits in 1..=62 {
+    for root in [(1 << bits) - 1, 1 << bits, (1 << (bits - 1)) + 1] {
+      expect wide_sqrt(i128(root) * root) == root
+      expect wide_sqrt(i128(root) * root - 1) == root - 1
+    }
+  }
+}
