@@ -1,0 +1,71 @@
+// Binary angles, and their sines and cosines.
+//
+// An orbit is symmetric, so only angles up to half a turn are needed. Everything is worked out from
+// the sine and cosine of half the angle. The angle's own cosine is flat at both ends, where
+// rounding would make it wobble, and a body's distance would wobble with it.
+import ./fixed { Fixed, one }
+
+pub const half_turn = 1 << 62
+
+// An angle in units of 2^-63 of a turn. Read as a Fixed, it's a number of half turns.
+pub type Angle = Int where 0 <= it <= half_turn
+
+pub const half_pi: Fixed = 7_244_019_458_077_122_842
+pub const inverse_pi: Fixed = 1_467_945_251_641_000_613
+
+// The sine and cosine of half of an angle.
+pub data Halves { sin: Fixed, cos: Fixed }
+
+const cells = 512
+const cell_bits = 53  // Each cell of the table spans 2^53 units of angle.
+const half_sines: List<Fixed> = List.filled_by(cells + 1, cell => half_sine_by_series(cell))
+
+// Takes the nearest angle in the table, and turns it by what's left over. Each result is within
+// about one unit of the truth, and exact at both ends.
+pub fn halves(angle: Angle) -> Halves {
+  cell = (angle + (1 << (cell_bits - 1))) >> cell_bits
+  (sin, cos) = (half_sines[cell], half_sines[cells - cell])
+
+  // The offset is at most pi / 2048 radians, so three terms of each series are enough. These
+  // numbers are small, which leaves room for more bits after the point. The comments give how many.
+  offset = high_product((angle - (cell << cell_bits)) << 10, half_pi)        // 70
+  square = high_product(offset, offset)                                      // 76
+  cube = high_product(offset, square)                                        // 82
+  cube_factor = Int.max_value() / 3 - high_product(square, (1 << 52) / 120)  // 64
+  offset_sin = offset - (high_product(cube, cube_factor) >> 12)              // 70
+  offset_versine = ((square >> 1) - high_product(square, high_product(square, (1 << 52) / 24))) >> 6
+
+  sin_gain = high_product(cos, offset_sin) - high_product(sin, offset_versine)  // 68
+  cos_loss = high_product(sin, offset_sin) + high_product(cos, offset_versine)  // 68
+  Halves { sin: sin + ((sin_gain + 32) >> 6), cos: cos - ((cos_loss + 32) >> 6) }
+}
+
+// The sine of the whole angle.
+pub fn Halves.whole_sin(self) -> Fixed {
+  Int((i128(@sin) * @cos + one / 4) >> (fixed.fraction_bits - 1))
+}
+
+// (1 - cos) / 2 of the whole angle, which rises from 0 to 1. It squares the smaller half, because
+// that one is never flat.
+pub fn Halves.haversine(self) -> Fixed {
+  if @sin < @cos { fixed.mul(@sin, @sin) } else { one - fixed.mul(@cos, @cos) }
+}
+
+fn high_product(a: Int, b: Int) -> Int { Int((i128(a) * b) >> 64) }
+
+// Fills the table when the package is built. It sums Taylor's series with 100 bits after the point,
+// so that no entry comes from a machine's floats.
+fn half_sine_by_series(cell: Int) -> Fixed {
+  wide_one = i128(1) << 100
+  wide_pi: i128 = 0x32_43f6_a888_5a30_8d31_3198_a2e0
+  radians = wide_pi * cell / (2 * cells)
+  square = radians.mul_div(radians, wide_one, :down) else panic("it's under 3")
+
+  var sum = radians, term = radians
+  for power in 3..40 by 2 {
+    term = -(term.mul_div(square, wide_one * power * (power - 1), :down) else panic("terms shrink"))
+    sum += term
+  }
+
+  Int((sum + (1 << 37)) >> 38)
+}
