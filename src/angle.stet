@@ -3,7 +3,7 @@
 // An orbit is symmetric, so only angles up to half a turn are needed. Everything is worked out from
 // the sine and cosine of half the angle. The angle's own cosine is flat at both ends, where
 // rounding would make it wobble, and a body's distance would wobble with it.
-import ./fixed { Fixed, one }
+import ./fixed { Fixed, Fraction, high_product, one }
 
 pub const half_turn = 1 << 62
 
@@ -11,14 +11,14 @@ pub const half_turn = 1 << 62
 pub type Angle = Int where 0 <= it <= half_turn
 
 pub const half_pi: Fixed = 7_244_019_458_077_122_842
-pub const inverse_pi: Fixed = 1_467_945_251_641_000_613
+pub const four_over_pi: Fixed = 5_871_781_006_564_002_453
 
 // The sine and cosine of half of an angle.
-pub data Halves { sin: Fixed, cos: Fixed }
+pub data Halves { sin: Fraction, cos: Fraction }
 
 const cells = 512
 const cell_bits = 53  // Each cell of the table spans 2^53 units of angle.
-const half_sines: List<Fixed> = List.filled_by(cells + 1, cell => half_sine_by_series(cell))
+const half_sines: List<Fraction> = List.filled_by(cells + 1, cell => half_sine_by_series(cell))
 
 // Takes the nearest angle in the table, and turns it by what's left over. Each result is within
 // about one unit of the truth, and exact at both ends.
@@ -41,21 +41,17 @@ pub fn halves(angle: Angle) -> Halves {
 }
 
 // The sine of the whole angle.
-pub fn Halves.whole_sin(self) -> Fixed {
-  Int((i128(@sin) * @cos + one / 4) >> (fixed.fraction_bits - 1))
-}
+pub fn Halves.whole_sin(self) -> Fixed { fixed.mul(2 * min(@sin, @cos), max(@sin, @cos)) }
 
 // (1 - cos) / 2 of the whole angle, which rises from 0 to 1. It squares the smaller half, because
 // that one is never flat.
-pub fn Halves.haversine(self) -> Fixed {
+pub fn Halves.haversine(self) -> Fraction {
   if @sin < @cos { fixed.mul(@sin, @sin) } else { one - fixed.mul(@cos, @cos) }
 }
 
-fn high_product(a: Int, b: Int) -> Int { Int((i128(a) * b) >> 64) }
-
 // Fills the table when the package is built. It sums Taylor's series with 100 bits after the point,
 // so that no entry comes from a machine's floats.
-fn half_sine_by_series(cell: Int) -> Fixed {
+fn half_sine_by_series(cell: Int) -> Fraction {
   wide_one = i128(1) << 100
   wide_pi: i128 = 0x32_43f6_a888_5a30_8d31_3198_a2e0
   radians = wide_pi * cell / (2 * cells)

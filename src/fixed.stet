@@ -7,10 +7,18 @@ pub const one = 1 << fraction_bits
 // A number from -2 up to 2, in units of 2^-62.
 pub type Fixed = Int
 
+// A Fixed from 0 to 1. Multiplying by one can't overflow, so it needs no check.
+pub type Fraction = Int where 0 <= it <= one
+
 // Scales a number, which may be whole or Fixed, and rounds to the nearest with ties going up.
-pub fn mul(number: Int, factor: Fixed) -> Int {
-  Int((i128(number) * factor + one / 2) >> fraction_bits)
+pub fn mul(number: Int, factor: Fraction) -> Int {
+  // Joining the two words by hand is faster than narrowing an i128, which tests its sign.
+  product = i128(number) * factor + one / 2
+  Int(product >> 64) * 4 + Int(u64.wrap(product) >> fraction_bits)
 }
+
+// Returns a * b / 2^64, rounded down. It's one instruction, and can't overflow.
+pub fn high_product(a: Int, b: Int) -> Int { Int((i128(a) * b) >> 64) }
 
 // Returns a * b / c, rounded toward zero. The result has to fit in an Int.
 pub fn mul_div(a: Int, b: Int, c: Int) -> Int {
@@ -19,7 +27,7 @@ pub fn mul_div(a: Int, b: Int, c: Int) -> Int {
   // The processor divides 128 bits by 64 in one instruction, which an i128's `/` doesn't use.
   product = i128(a.abs()) * b
   (quotient, _) = u64(product >> 64).div_wide(u64.wrap(product), u64(c))
-  if a < 0 { -Int(quotient) } else { Int(quotient) }
+  Int(quotient) * a.sign()
 }
 
 // Returns a / b as a Fixed, rounded toward zero.
@@ -31,7 +39,7 @@ pub fn div(a: Int, b: Int) -> Fixed {
 
 // Returns the square root of numerator / denominator, rounded down. Taking a ratio keeps a small
 // root's bits, which would be lost if its square were rounded to a Fixed first.
-pub fn sqrt_of_ratio(numerator: Int, denominator: Int) -> Fixed {
+pub fn sqrt_of_ratio(numerator: Int, denominator: Int) -> Fraction {
   require 0 <= numerator <= denominator, denominator > 0
 
   scaled = i128(numerator) * one

@@ -3,7 +3,7 @@ import big { Integer }
 test "a product is rounded to the nearest" {
   expect mul(10, one / 4) == 3
   expect mul(-10, one / 4) == -2
-  expect mul(one, -one) == -one
+  expect mul(-one, one) == -one
   expect mul(Int.max_value(), one) == Int.max_value()
 }
 
@@ -20,15 +20,13 @@ test "known roots" {
   expect sqrt_of_ratio(1, 2) == 3_260_954_456_333_195_553
 }
 
-type Magnitude = Int where 0 <= it <= one
-
-test "mul_div agrees with 128-bit division" (a: Magnitude, b: Magnitude, c: Magnitude) {
+test "mul_div agrees with 128-bit division" (a: Fraction, b: Fraction, c: Fraction) {
   divisor = max(max(b, c), 1)
   signed = a * each(1, -1)
   expect mul_div(signed, b, divisor) == i128(signed) * b / divisor
 }
 
-test "a root agrees with big integers" (a: Magnitude, b: Magnitude) {
+test "a root agrees with big integers" (a: Fraction, b: Fraction) {
   (numerator, denominator) = (min(a, b), max(max(a, b), 1))
   scaled = Integer.from_int(numerator).shl(2 * fraction_bits)
   square = scaled.div_rounded(Integer.from_int(denominator), :floor) else panic("it isn't zero")

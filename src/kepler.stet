@@ -3,7 +3,7 @@
 // M is the mean anomaly, which grows evenly with time. E is the eccentric anomaly, which says where
 // the body is on its ellipse, and e is the eccentricity.
 import ./angle { Angle, Halves, half_turn }
-import ./fixed { Fixed, one }
+import ./fixed { Fixed, Fraction, one }
 
 // How far M may be missed, in units of angle. Rounding makes M about this rough.
 const tolerance = 2
@@ -14,8 +14,8 @@ pub const max_steps = 1 + max_newton_steps + 62
 
 pub type Equation {
   pub readonly eccentricity: Fixed,
-  // e / pi, which turns sin E into the angle that M lags behind E.
-  lag: Fixed,
+  // e / pi with 64 bits after the point. It turns sin E into the angle that M lags behind E.
+  lag: Int,
 } where 0 <= eccentricity < one
 
 // `steps` counts the guesses that were tried, including the first.
@@ -24,39 +24,64 @@ pub data Solution { anomaly: Angle, halves: Halves, steps: Int }
 pub fn Equation.new(eccentricity: Fixed) -> Equation {
   require 0 <= eccentricity < one
 
-  Equation { eccentricity, lag: fixed.mul(eccentricity, angle.inverse_pi) }
+  Equation { eccentricity, lag: fixed.mul(angle.four_over_pi, eccentricity) }
 }
 
 // Returns M, given E and its sine.
-pub fn Equation.mean_at(self, anomaly: Angle, sin: Fixed) -> Int { anomaly - fixed.mul(sin, @lag) }
+pub fn Equation.mean_at(self, anomaly: Angle, sin: Fixed) -> Int {
+  anomaly - fixed.high_product(sin, @lag)
+}
 
 // 1 - e cos E. It's how fast M grows with E, and also the body's distance in semi-major axes.
-pub fn Equation.slope(self, halves: Halves) -> Fixed {
-  one - @eccentricity + fixed.mul(2 * @eccentricity, halves.haversine())
+pub fn Equation.slope(self, haversine: Fraction) -> Fixed {
+  one - @eccentricity + fixed.mul(2 * @eccentricity, haversine)
 }
 
 // Returns E, given M.
 pub fn Equation.solve(self, mean: Angle) -> Solution { @refine(mean, @first_guess(mean)) }
 
 // The knots are values of E that crowd toward 0, where a stretched orbit's M bends most sharply.
-const knot_bits = 9
+data Knot { anomaly: Angle, sin: Fixed, haversine: Fraction }
 
-const knot_sines: List<Fixed> =
-  List.filled_by((1 << knot_bits) + 1, index => angle.halves(knot(index)).whole_sin())
+const knots: List<Knot> = List.filled_by(513, index => knot_at(index * index * (half_turn >> 18)))
 
-fn knot(index: Int) -> Angle { (index * index) << (62 - 2 * knot_bits) }
+fn knot_at(anomaly: Angle) -> Knot {
+  halves = angle.halves(anomaly)
+  Knot { anomaly, sin: halves.whole_sin(), haversine: halves.haversine() }
+}
 
-fn Equation.mean_at_knot(self, index: Int) -> Int { @mean_at(knot(index), knot_sines[index]) }
-
-// Finds the two knots on either side of the answer, and draws a straight line between them.
+// Joins the knots on either side of the answer by a cubic that has the right slope at both. That's
+// usually right to 32 bits, so one Newton step finishes the job.
 fn Equation.first_guess(self, mean: Angle) -> Angle {
-  var index = 0
-  for bit in reverse 0..knot_bits {
-    index += Int(@mean_at_knot(index + (1 << bit)) <= mean) << bit
+  index = @knot_before(mean)
+  (left, right) = (knots[index], knots[index + 1])
+  start = @mean_at(left.anomaly, left.sin)
+  span = @mean_at(right.anomaly, right.sin) - start
+  rise = right.anomaly - left.anomaly
+
+  along: Fraction = fixed.div(mean - start, span)
+  left_bend = fixed.div(span, @slope(left.haversine)) - rise
+  right_bend = rise - fixed.div(span, @slope(right.haversine))
+  bend = left_bend + fixed.mul(right_bend - left_bend, along)
+  left.anomaly + fixed.mul(rise + fixed.mul(bend, one - along), along)
+}
+
+// Searches eight ways at a time, since the processor can make those comparisons side by side.
+fn Equation.knot_before(self, mean: Angle) -> Int {
+  @skip_knots(@skip_knots(@skip_knots(0, 64, mean), 8, mean), 1, mean)
+}
+
+// Moves on from `index` by up to seven strides, without passing `mean`.
+inline fn Equation.skip_knots(self, index: Int, stride: Int, mean: Angle) -> Int {
+  require 1 <= stride <= 64, 0 <= index <= 512 - 8 * stride
+
+  var passed = 0
+  for ahead in 1..8 {
+    knot = knots[index + ahead * stride]
+    passed += Int(@mean_at(knot.anomaly, knot.sin) <= mean)
   }
 
-  (below, above) = (@mean_at_knot(index), @mean_at_knot(index + 1))
-  knot(index) + fixed.mul_div(mean - below, knot(index + 1) - knot(index), above - below)
+  index + passed * stride
 }
 
 // Finds the answer from any first guess, however poor.
@@ -71,7 +96,7 @@ fn Equation.refine(self, mean: Angle, first_guess: Angle) -> Solution {
     }
 
     proposal = if steps <= max_newton_steps {
-      newton_step(guess, miss, @slope(halves))
+      newton_step(guess, miss, @slope(halves.haversine()))
     } else {
       none
     }

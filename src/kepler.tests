@@ -31,13 +31,13 @@ test "an answer meets the equation" (eccentricity: Eccentricity, mean: Angle) {
   expect miss_of(equation, equation.solve(mean), mean) <= tolerance
 }
 
-test "the table starts close enough for five steps, at every scale" {
+test "the table starts close enough for four steps, at every scale" {
   equation = Equation(shapes[each(0..shapes.size)])
   for bits in 0..60 {
     for multiple in 4..8 {
       for mean in [multiple << bits, half_turn - (multiple << bits)] {
         solution = equation.solve(mean)
-        expect solution.steps <= 5
+        expect solution.steps <= 4
         expect miss_of(equation, solution, mean) <= tolerance
       }
     }
@@ -54,7 +54,7 @@ test "any first guess leads to the answer" (mean: Angle, guess: Angle) {
 test "a Newton step from the flat end of a stretched orbit is replaced by halving" {
   equation = Equation(most_stretched)
   mean = half_turn / 8
-  expect newton_step(0, -mean, equation.slope(angle.halves(0))) is none
+  expect newton_step(0, -mean, equation.slope(0)) is none
 
   from_middle = equation.refine(mean, half_turn / 2)
   expect equation.refine(mean, 0) == Solution { ..from_middle, steps: from_middle.steps + 1 }
