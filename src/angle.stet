@@ -43,6 +43,9 @@ pub fn halves(angle: Angle) -> Halves {
 // The sine of the whole angle.
 pub fn Halves.whole_sin(self) -> Fixed { fixed.mul(2 * min(@sin, @cos), max(@sin, @cos)) }
 
+// The cosine of the whole angle.
+pub fn Halves.whole_cos(self) -> Fixed { (one / 2 - @haversine()) * 2 }
+
 // (1 - cos) / 2 of the whole angle, which rises from 0 to 1. It squares the smaller half, because
 // that one is never flat.
 pub fn Halves.haversine(self) -> Fraction {

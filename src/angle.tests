@@ -40,8 +40,8 @@ test "neighboring cells of the table meet" {
   }
 }
 
-test "doubling an angle gives its whole sine and haversine" (angle: Angle) {
+test "doubling an angle gives its whole sine and cosine" (angle: Angle) {
   (single, double) = (halves(angle / 2), halves(angle / 2 * 2))
   expect (single.whole_sin() - double.sin).abs() <= 4
-  expect (one - single.haversine() * 2 - double.cos).abs() <= 6
+  expect (single.whole_cos() - double.cos).abs() <= 6
 }

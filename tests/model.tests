@@ -1,0 +1,50 @@
+// A slow and plain orbit to compare the package with. It follows the textbook, in radians, with 90
+// bits after the point. It has no table, no Newton steps and no symmetry, and calls none of the
+// package's code.
+import orbits { Elements }
+
+pub const unit = i128(1) << 90
+const pi: i128 = 0xc90_fdaa_2216_8c23_4c4c_6629
+
+// Lengths are in semi-major axes.
+pub data Truth { x: i128, y: i128, distance: i128 }
+
+pub fn truth_at(elements: Elements, time: Int) -> Truth {
+  phase = (i128(time) - elements.periapsis_time).floor_mod(elements.period)
+  mean = ratio(2 * pi, phase, elements.period)
+  e = ratio(unit, elements.eccentricity, 1_000_000_000)
+
+  var low: i128 = 0, high = 2 * pi
+  while high - low > 1 {
+    middle = (low + high) / 2
+    if middle - times(e, sin(middle)) <= mean { low = middle } else { high = middle }
+  }
+
+  cos = sin(low + pi / 2)
+  aspect = sqrt(unit - times(e, e))
+  Truth { x: cos - e, y: times(aspect, sin(low)), distance: unit - times(e, cos) }
+}
+
+pub fn ratio(a: i128, b: i128, c: i128) -> i128 {
+  a.mul_div(b, c, :half_even) else panic("it fits")
+}
+
+pub fn times(a: i128, b: i128) -> i128 { ratio(a, b, unit) }
+
+pub fn sqrt(square: i128) -> i128 {
+  var root = square + unit
+  for _ in 0..60 { root = (root + ratio(square, unit, root)) / 2 }
+  root
+}
+
+fn sin(radians: i128) -> i128 {
+  square = times(radians, radians)
+  var sum: i128 = 0, term = radians, power = 1
+  while term != 0 {
+    sum += term
+    term = -ratio(term, square, unit * (power + 1) * (power + 2))
+    power += 2
+  }
+
+  sum
+}
