@@ -21,6 +21,9 @@ pub const max_semi_major_axis = 1 << 62
 // that, so its rounding can't put two ticks in the wrong order.
 pub const max_period = 1 << 56
 
+// The most that a body may move in `velocity_ticks`, which leaves an Int room for rounding.
+pub const max_speed = 1 << 62
+
 // What a caller says about an orbit.
 pub data Elements {
   // The size: half of the ellipse's longest width.
@@ -31,10 +34,12 @@ pub data Elements {
   period: Int,
   // Any time at which the body is at its closest point.
   periapsis_time: Int = 0,
+  // A velocity is in whole units of length per this many ticks. Raise it for finer velocities.
+  velocity_ticks: Int = 1,
 }
 
 // Why an orbit was refused.
-pub type Unsupported = size | eccentricity | period
+pub type Unsupported = size | eccentricity | period | velocity_ticks | speed
 
 Unsupported is Shown {
   fn text(self) -> Text {
@@ -42,11 +47,15 @@ Unsupported is Shown {
       :size => "an orbit's semi-major axis must be from 1 to 2^62"
       :eccentricity => "an orbit's eccentricity must be from 0 to 999,999,999 billionths"
       :period => "an orbit's period must be from 1 to 2^56 ticks"
+      :velocity_ticks => "an orbit's velocity_ticks must be at least 1"
+      :speed => "an orbit's top speed must be at most 2^62 units per velocity_ticks"
     }
   }
 }
 
 pub data Vector { x: Int, y: Int }
+
+pub data State { position: Vector, velocity: Vector, distance: Int }
 
 // An orbit that's ready for questions. It never changes, and holds nothing on the heap.
 pub type Orbit {
@@ -54,6 +63,10 @@ pub type Orbit {
   equation: Equation,
   // The ellipse's width over its length, which is the square root of 1 - e^2.
   aspect: Fraction,
+  // The speed at the periapsis, with 62 bits after the point.
+  top_speed: i128,
+  // The speed of a circular orbit with the same size and period, over the top speed.
+  circular_speed: Fraction,
   // How far the mean anomaly turns in a tick, with 63 more bits than an Angle has.
   angle_per_tick: i128,
   // The first time from 0 on at which the body is at its closest point.
@@ -61,18 +74,43 @@ pub type Orbit {
 }
 
 pub fn Orbit.new(elements: Elements) -> Orbit fails Unsupported {
-  Elements { semi_major_axis, eccentricity, period, periapsis_time } = elements
+  Elements { semi_major_axis, eccentricity, period, periapsis_time, velocity_ticks } = elements
   if not (1 <= semi_major_axis <= max_semi_major_axis) { fail :size }
   if not (0 <= eccentricity < eccentricity_scale) { fail :eccentricity }
   if not (1 <= period <= max_period) { fail :period }
+  if velocity_ticks < 1 { fail :velocity_ticks }
+
+  circular_speed =
+    fixed.sqrt_of_ratio(eccentricity_scale - eccentricity, eccentricity_scale + eccentricity)
+  top_speed = top_speed_of(elements, circular_speed) else fail :speed
 
   scale_squared = eccentricity_scale * eccentricity_scale
   Orbit {
     elements,
     equation: Equation(fixed.div(eccentricity, eccentricity_scale)),
     aspect: fixed.sqrt_of_ratio(scale_squared - eccentricity * eccentricity, scale_squared),
+    top_speed,
+    circular_speed,
     angle_per_tick: (i128(1) << 126) / period,
     first_periapsis: periapsis_time.floor_mod(period),
+  }
+}
+
+// A circular orbit covers 2 pi a in a period. Returns none if the top speed is over max_speed.
+fn top_speed_of(elements: Elements, circular_speed: Fraction) -> i128? {
+  two_pi = i128(angle.half_pi) * 4 * one
+  reach = i128(elements.semi_major_axis) * elements.velocity_ticks
+  speed = try reach.mul_div(two_pi, i128(elements.period) * circular_speed, :half_up)
+  if speed <= i128(max_speed) * one { speed } else { none }
+}
+
+// The position, velocity and distance at a time, for one solution of the equation.
+pub fn Orbit.state_at(self, time: Int) -> State {
+  place = @place(@phase_at(time))
+  State {
+    position: @position_of(place),
+    velocity: @velocity_of(place),
+    distance: @distance_of(place),
   }
 }
 
@@ -107,6 +145,16 @@ fn Orbit.position_of(self, place: Place) -> Vector {
   x = fixed.mul(cos - @equation.eccentricity, @elements.semi_major_axis)
   y = fixed.mul(fixed.mul(place.halves.whole_sin(), @aspect), @elements.semi_major_axis)
   Vector { x, y: if place.is_returning { -y } else { y } }
+}
+
+// As fractions of the top speed, x moves at -circular_speed sin E / (1 - e cos E), and y moves at
+// (1 - e) cos E / (1 - e cos E).
+fn Orbit.velocity_of(self, place: Place) -> Vector {
+  slope = @equation.slope(place.halves.haversine())
+  leftward = fixed.mul_div(place.halves.whole_sin(), @circular_speed, slope)
+  upward = fixed.mul_div(place.halves.whole_cos(), one - @equation.eccentricity, slope)
+  x = fixed.mul_wide(@top_speed, leftward)
+  Vector { x: if place.is_returning { x } else { -x }, y: fixed.mul_wide(@top_speed, upward) }
 }
 
 // r = a (1 - e cos E).

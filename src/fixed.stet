@@ -11,10 +11,21 @@ pub type Fixed = Int
 pub type Fraction = Int where 0 <= it <= one
 
 // Scales a number, which may be whole or Fixed, and rounds to the nearest with ties going up.
-pub fn mul(number: Int, factor: Fraction) -> Int {
-  // Joining the two words by hand is faster than narrowing an i128, which tests its sign.
-  product = i128(number) * factor + one / 2
-  Int(product >> 64) * 4 + Int(u64.wrap(product) >> fraction_bits)
+pub fn mul(number: Int, factor: Fraction) -> Int { round(i128(number) * factor) }
+
+// Scales a wide number, from 0 to 2^62 with 62 more bits after the point, and rounds to a whole
+// one.
+pub fn mul_wide(wide: i128, factor: Fixed) -> Int {
+  require 0 <= wide <= i128(one) * one
+
+  whole = Int(wide >> fraction_bits)
+  round(i128(whole) * factor + mul(factor, Int(u64.wrap(wide) % one)))
+}
+
+// Joining the two words by hand is faster than narrowing an i128, which tests its sign.
+inline fn round(product: i128) -> Int {
+  raised = product + one / 2
+  Int(raised >> 64) * 4 + Int(u64.wrap(raised) >> fraction_bits)
 }
 
 // Returns a * b / 2^64, rounded down. It's one instruction, and can't overflow.

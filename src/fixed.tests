@@ -7,6 +7,13 @@ test "a product is rounded to the nearest" {
   expect mul(Int.max_value(), one) == Int.max_value()
 }
 
+test "a wide number's fraction counts before it's rounded" {
+  ten_and_a_half = i128(one) * 21 / 2
+  expect mul_wide(ten_and_a_half, one / 4 * 7) == 18
+  expect mul_wide(ten_and_a_half, -one / 4 * 7) == -18
+  expect mul_wide(i128(one) * one, -one) == -one
+}
+
 test div {
   1, 3  => 1_537_228_672_809_129_301
   -1, 3 => -1_537_228_672_809_129_301

@@ -4,10 +4,10 @@
 import orbits { Elements }
 
 pub const unit = i128(1) << 90
-const pi: i128 = 0xc90_fdaa_2216_8c23_4c4c_6629
+pub const pi: i128 = 0xc90_fdaa_2216_8c23_4c4c_6629
 
-// Lengths are in semi-major axes.
-pub data Truth { x: i128, y: i128, distance: i128 }
+// Lengths are in semi-major axes, and speeds are in semi-major axes per radian of mean anomaly.
+pub data Truth { x: i128, y: i128, distance: i128, velocity_x: i128, velocity_y: i128 }
 
 pub fn truth_at(elements: Elements, time: Int) -> Truth {
   phase = (i128(time) - elements.periapsis_time).floor_mod(elements.period)
@@ -22,7 +22,14 @@ pub fn truth_at(elements: Elements, time: Int) -> Truth {
 
   cos = sin(low + pi / 2)
   aspect = sqrt(unit - times(e, e))
-  Truth { x: cos - e, y: times(aspect, sin(low)), distance: unit - times(e, cos) }
+  distance = unit - times(e, cos)
+  Truth {
+    x: cos - e,
+    y: times(aspect, sin(low)),
+    distance,
+    velocity_x: -ratio(sin(low), unit, distance),
+    velocity_y: ratio(aspect, cos, distance),
+  }
 }
 
 pub fn ratio(a: i128, b: i128, c: i128) -> i128 {

@@ -1,4 +1,5 @@
 // Orbits for the tests to try.
+import math { tau }
 import orbits { Elements }
 
 // In meters and milliseconds.
@@ -6,6 +7,7 @@ pub const earth = Elements {
   semi_major_axis: 149_597_870_700,
   eccentricity: 16_708_600,
   period: 31_558_149_764,
+  velocity_ticks: 1_000,
 }
 
 pub const halley = Elements {
@@ -13,6 +15,7 @@ pub const halley = Elements {
   eccentricity: 967_140_000,
   period: 2_376_918_432_000,
   periapsis_time: 508_291_200_000,
+  velocity_ticks: 1_000,
 }
 
 // A number of up to 62 bits, drawn so that every width is as likely as any other.
@@ -26,16 +29,41 @@ pub fn Wide.up_to(self, width: Int) -> Int {
 }
 
 // Any supported orbit. Half of them are measured down from the most stretched one.
-pub data AnyOrbit { size: Wide, shape: Wide, is_stretched: Bool, period: Wide, periapsis_time: Int }
+pub data AnyOrbit {
+  size: Wide,
+  shape: Wide,
+  is_stretched: Bool,
+  period: Wide,
+  periapsis_time: Int,
+  velocity_ticks: Wide,
+}
 
 pub fn AnyOrbit.elements(self) -> Elements {
   offset = (@shape.up_to(30) - 1) % 1_000_000_000
-  Elements {
+  slowed(Elements {
     semi_major_axis: @size.up_to(62),
     eccentricity: if @is_stretched { 999_999_999 - offset } else { offset },
     period: @period.up_to(56),
     periapsis_time: @periapsis_time,
+    velocity_ticks: @velocity_ticks.up_to(62),
+  })
+}
+
+// If an orbit is too fast to be supported, halves its velocity_ticks, and then its size, until it
+// is.
+fn slowed(take elements: Elements) -> Elements {
+  var slower = elements
+  while top_speed(slower) > 0.999 * F64(1 << 62) {
+    if slower.velocity_ticks > 1 { slower.velocity_ticks /= 2 } else { slower.semi_major_axis /= 2 }
   }
+
+  slower
+}
+
+pub fn top_speed(elements: Elements) -> F64 {
+  stretch = F64(1_000_000_000 + elements.eccentricity) / F64(1_000_000_000 - elements.eccentricity)
+  circumference = tau * F64(elements.semi_major_axis)
+  circumference / F64(elements.period) * F64(elements.velocity_ticks) * stretch.sqrt()
 }
 
 // Every combination of the limits, and a few values between them.
@@ -44,7 +72,12 @@ pub fn corners() -> List<Elements> {
   for semi_major_axis in [1, 1 << 62] {
     for eccentricity in [0, 1, 500_000_000, 999_999_999] {
       for period in [1, 2, 3, (1 << 56) - 1, 1 << 56] {
-        all.push(Elements { semi_major_axis, eccentricity, period })
+        all.push(slowed(Elements {
+          semi_major_axis,
+          eccentricity,
+          period,
+          velocity_ticks: 1 << 62,
+        }))
       }
     }
   }

@@ -1,0 +1,76 @@
+import orbits { Elements, Orbit, Vector }
+import ./model { ratio, unit }
+import ./samples { AnyOrbit, Wide, corners, earth, halley, top_speed }
+
+// Checks README.md's bound: half a unit, and top speed / 2^56 * (a / r)^1.5.
+fn expect_true_velocity(elements: Elements, time: Int) {
+  truth = model.truth_at(elements, time)
+  reach = i128(elements.semi_major_axis) * elements.velocity_ticks
+  closeness = F64(unit) / F64(truth.distance)
+  allowed = 0.501 + top_speed(elements) / F64(1 << 56) * closeness.pow(1.5)
+
+  velocity = Orbit(elements).state_at(time).velocity
+  for (got, wanted) in [(velocity.x, truth.velocity_x), (velocity.y, truth.velocity_y)] {
+    // This is in 2^-20 of a unit.
+    exact = ratio(model.times(wanted, 2 * model.pi), reach, (unit >> 20) * elements.period)
+    expect F64(((i128(got) << 20) - exact).abs()) / F64(1 << 20) <= allowed
+  }
+}
+
+test "Earth moves at 30,287 m/s in January and 29,291 m/s in July" {
+  expect Orbit(earth).state_at(0).velocity == Vector { x: 0, y: 30_287 }
+  expect Orbit(earth).state_at(earth.period / 2).velocity == Vector { x: 0, y: -29_291 }
+}
+
+test "a velocity is how far the position moves in velocity_ticks" (moment: Wide) {
+  orbit = Orbit(halley)
+  time = moment.up_to(62)
+  (before, after) = (orbit.position_at(time - 500), orbit.position_at(time + 500))
+  velocity = orbit.state_at(time).velocity
+  expect (after.x - before.x - velocity.x).abs() <= 2
+  expect (after.y - before.y - velocity.y).abs() <= 2
+}
+
+test "any orbit agrees with the model at any time" (sample: AnyOrbit, time: Int) {
+  expect_true_velocity(sample.elements(), time)
+}
+
+test "any orbit agrees with the model near both ends" (sample: AnyOrbit, offset: Wide) {
+  elements = Elements { ..sample.elements(), periapsis_time: 0 }
+  expect_true_velocity(elements, offset.up_to(56))
+  expect_true_velocity(elements, elements.period / 2 - offset.up_to(56))
+}
+
+test "the limits agree with the model, even at the ends of time" {
+  for elements in corners() {
+    for time in [0, 1, elements.period / 2, Int.min_value(), Int.max_value()] {
+      expect_true_velocity(elements, time)
+    }
+  }
+}
+
+test "an orbit is refused exactly when its top speed is over the limit" {
+  // 2^62 / (2 pi) is 733,972,625,820,500,306.6.
+  fastest = Elements { semi_major_axis: 733_972_625_820_500_306, eccentricity: 0, period: 1 }
+  expect orbits.max_speed - Orbit(fastest).state_at(0).velocity.y == 4
+  expect Orbit(Elements { ..fastest, semi_major_axis: fastest.semi_major_axis + 1 }) fails :speed
+
+  extreme = Elements { semi_major_axis: 1 << 62, eccentricity: 999_999_999, period: 1 }
+  expect Orbit(Elements { ..extreme, velocity_ticks: Int.max_value() }) fails :speed
+}
+
+test "velocity_ticks has to be positive" {
+  expect Orbit(Elements {
+    ..earth,
+    velocity_ticks: each(0, -1, Int.min_value()),
+  }) fails :velocity_ticks
+}
+
+test "a state has the same position and distance as the separate calls" (
+  sample: AnyOrbit,
+  time: Int,
+) {
+  orbit = Orbit(sample.elements())
+  expect orbit.state_at(time).position == orbit.position_at(time)
+  expect orbit.state_at(time).distance == orbit.distance_at(time)
+}
