@@ -7,6 +7,8 @@
 
 pub module
 
+part crossing
+
 import ./src/angle { Angle, Halves }
 import ./src/fixed { Fixed, Fraction, one }
 import ./src/kepler { Equation }

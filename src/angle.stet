@@ -52,6 +52,27 @@ pub fn Halves.haversine(self) -> Fraction {
   if @sin < @cos { fixed.mul(@sin, @sin) } else { one - fixed.mul(@cos, @cos) }
 }
 
+// The inverse of `haversine`, to within a few units.
+pub fn from_haversine(haversine: Fraction) -> Angle {
+  if haversine <= one / 2 {
+    from_half_sine(fixed.sqrt_of_ratio(haversine, one))
+  } else {
+    half_turn - from_half_sine(fixed.sqrt_of_ratio(one - haversine, one))
+  }
+}
+
+// This is for angles up to a quarter turn. The sine is steep there, so three Newton steps from the
+// table reach the last bits.
+fn from_half_sine(sin: Fraction) -> Angle {
+  var angle = (half_sines.partition_point(entry => entry <= sin) - 1) << cell_bits
+  for _ in 0..3 {
+    here = halves(angle)
+    angle += fixed.div(sin - here.sin, fixed.mul(half_pi, here.cos))
+  }
+
+  angle
+}
+
 // Fills the table when the package is built. It sums Taylor's series with 100 bits after the point,
 // so that no entry comes from a machine's floats.
 fn half_sine_by_series(cell: Int) -> Fraction {

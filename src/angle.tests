@@ -45,3 +45,9 @@ test "doubling an angle gives its whole sine and cosine" (angle: Angle) {
   expect (single.whole_sin() - double.sin).abs() <= 4
   expect (single.whole_cos() - double.cos).abs() <= 6
 }
+
+test "from_haversine undoes haversine" (haversine: Fraction) {
+  for wanted in [haversine, one - haversine, one / 2] {
+    expect (halves(from_haversine(wanted)).haversine() - wanted).abs() <= 4
+  }
+}

@@ -51,7 +51,7 @@ pub fn AnyOrbit.elements(self) -> Elements {
 
 // If an orbit is too fast to be supported, halves its velocity_ticks, and then its size, until it
 // is.
-fn slowed(take elements: Elements) -> Elements {
+pub fn slowed(take elements: Elements) -> Elements {
   var slower = elements
   while top_speed(slower) > 0.999 * F64(1 << 62) {
     if slower.velocity_ticks > 1 { slower.velocity_ticks /= 2 } else { slower.semi_major_axis /= 2 }
