@@ -9,6 +9,7 @@ pub module
 
 part crossing
 
+import cost
 import ./src/angle { Angle, Halves }
 import ./src/fixed { Fixed, Fraction, one }
 import ./src/kepler { Equation }
@@ -73,9 +74,13 @@ pub type Orbit {
   angle_per_tick: i128,
   // The first time from 0 on at which the body is at its closest point.
   first_periapsis: Int,
-}
+} where 0 <= first_periapsis < elements.period <= max_period
 
 pub fn Orbit.new(elements: Elements) -> Orbit fails Unsupported {
+  claim if succeeds { result.elements == elements }
+  claim if succeeds { is_in_range(elements) }
+  claim if is_in_range(elements) { succeeds or fails :speed }
+
   Elements { semi_major_axis, eccentricity, period, periapsis_time, velocity_ticks } = elements
   if not (1 <= semi_major_axis <= max_semi_major_axis) { fail :size }
   if not (0 <= eccentricity < eccentricity_scale) { fail :eccentricity }
@@ -98,6 +103,14 @@ pub fn Orbit.new(elements: Elements) -> Orbit fails Unsupported {
   }
 }
 
+// README.md's limits, apart from the one on speed.
+spec fn is_in_range(elements: Elements) -> Bool {
+  1 <= elements.semi_major_axis <= 1 << 62
+    and 0 <= elements.eccentricity <= 999_999_999
+    and 1 <= elements.period <= 1 << 56
+    and elements.velocity_ticks >= 1
+}
+
 // A circular orbit covers 2 pi a in a period. Returns none if the top speed is over max_speed.
 fn top_speed_of(elements: Elements, circular_speed: Fraction) -> i128? {
   two_pi = i128(angle.half_pi) * 4 * one
@@ -108,6 +121,9 @@ fn top_speed_of(elements: Elements, circular_speed: Fraction) -> i128? {
 
 // The position, velocity and distance at a time, for one solution of the equation.
 pub fn Orbit.state_at(self, time: Int) -> State {
+  claim cost.steps() <= 200
+  claim never allocates
+
   place = @place(@phase_at(time))
   State {
     position: @position_of(place),
@@ -117,14 +133,28 @@ pub fn Orbit.state_at(self, time: Int) -> State {
 }
 
 // Where the body is at a time, which may be any Int.
-pub fn Orbit.position_at(self, time: Int) -> Vector { @position_of(@place(@phase_at(time))) }
+pub fn Orbit.position_at(self, time: Int) -> Vector {
+  claim cost.steps() <= 200
+  claim never allocates
+
+  @position_of(@place(@phase_at(time)))
+}
 
 // How far the body is from the origin at a time.
-pub fn Orbit.distance_at(self, time: Int) -> Int { @distance_of(@place(@phase_at(time))) }
+pub fn Orbit.distance_at(self, time: Int) -> Int {
+  claim cost.steps() <= 200
+  claim never allocates
+
+  @distance_in_phase(@phase_at(time))
+}
+
+fn Orbit.distance_in_phase(self, phase: Int) -> Int { @distance_of(@place(phase)) }
 
 // The ticks since the body was last at its closest point. A time is only ever used through this, so
 // every revolution is the same.
 fn Orbit.phase_at(self, time: Int) -> Int {
+  claim result == (time - @first_periapsis).floor_mod(@elements.period)
+
   phase = time.floor_mod(@elements.period) - @first_periapsis
   if phase < 0 { phase + @elements.period } else { phase }
 }

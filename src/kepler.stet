@@ -10,7 +10,7 @@ const tolerance = 2
 
 // After this many Newton steps only halving is left, and that closes any bracket in 62 more.
 const max_newton_steps = 8
-pub const max_steps = 1 + max_newton_steps + 62
+const max_steps = 1 + max_newton_steps + 62
 
 pub type Equation {
   pub readonly eccentricity: Fixed,
@@ -38,7 +38,25 @@ pub fn Equation.slope(self, haversine: Fraction) -> Fixed {
 }
 
 // Returns E, given M.
-pub fn Equation.solve(self, mean: Angle) -> Solution { @refine(mean, @first_guess(mean)) }
+pub fn Equation.solve(self, mean: Angle) -> Solution {
+  claim @is_root(result.anomaly, mean) and result.halves == angle.halves(result.anomaly)
+  claim result.steps <= 71
+  claim terminates
+
+  @refine(mean, @first_guess(mean))
+}
+
+// Either E gives M to within two units, or M lies between what E and a neighbor give.
+spec fn Equation.is_root(self, anomaly: Angle, mean: Angle) -> Bool {
+  miss = @miss(anomaly, mean)
+  -2 <= miss <= 2
+    or (miss < 0 and anomaly < half_turn and @miss(anomaly + 1, mean) >= 0)
+    or (miss > 0 and anomaly > 0 and @miss(anomaly - 1, mean) <= 0)
+}
+
+spec fn Equation.miss(self, anomaly: Angle, mean: Angle) -> Int {
+  @mean_at(anomaly, angle.halves(anomaly).whole_sin()) - mean
+}
 
 // The knots are values of E that crowd toward 0, where a stretched orbit's M bends most sharply.
 data Knot { anomaly: Angle, sin: Fixed, haversine: Fraction }
@@ -86,8 +104,20 @@ inline fn Equation.skip_knots(self, index: Int, stride: Int, mean: Angle) -> Int
 
 // Finds the answer from any first guess, however poor.
 fn Equation.refine(self, mean: Angle, first_guess: Angle) -> Solution {
+  claim @is_root(result.anomaly, mean) and result.halves == angle.halves(result.anomaly)
+  claim result.steps <= max_steps
+
   var low = 0, high = half_turn, guess = first_guess, steps = 1
   loop {
+    invariant 0 <= low <= guess <= high <= half_turn and low < high
+    invariant @miss(low, mean) <= 0 <= @miss(high, mean)
+    invariant 1 <= steps <= max_steps
+    invariant if steps > 1 + max_newton_steps {
+      guess == low + (high - low) / 2 and 2 <= high - low <= 2 << (max_steps - steps)
+    }
+
+    decreases max_steps - steps
+
     halves = angle.halves(guess)
     miss = @mean_at(guess, halves.whole_sin()) - mean
     if miss < 0 { low = guess } else { high = guess }
@@ -114,6 +144,12 @@ fn newton_step(guess: Angle, miss: Int, slope: Fixed) -> Int? {
 // Takes Newton's proposal if it's inside the bracket, and otherwise halves the bracket.
 fn next_guess(low: Angle, high: Angle, proposal: Int?) -> Angle {
   require high - low >= 2
+  claim low < result < high
+  claim if proposal is some(guess) and low < guess < high {
+    result == guess
+  } else {
+    (2 * result - low - high).abs() <= 1
+  }
 
   if proposal is some(guess) and low < guess < high { guess } else { low + (high - low) / 2 }
 }
