@@ -70,6 +70,8 @@ fn Orbit.first_phase_beyond(self, distance: Int) -> Int? {
   var within = -1, beyond = last + 1, probes = 0
   while beyond - within > 1 {
     invariant -1 <= within < beyond <= last + 1
+
+    // Each end is on its own side, once it has moved onto a real tick.
     invariant if within >= 0 { @distance_in_phase(within) <= distance }
     invariant if beyond <= last { @distance_in_phase(beyond) > distance }
 
