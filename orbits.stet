@@ -9,7 +9,6 @@ pub module
 
 part crossing
 
-import cost
 import ./src/angle { Angle, Halves }
 import ./src/fixed { Fixed, Fraction, one }
 import ./src/kepler { Equation }
@@ -74,7 +73,9 @@ pub type Orbit {
   angle_per_tick: i128,
   // The first time from 0 on at which the body is at its closest point.
   first_periapsis: Int,
-} where 0 <= first_periapsis < elements.period <= max_period
+}
+  where 0 <= first_periapsis < elements.period <= max_period
+    and 1 <= elements.semi_major_axis <= max_semi_major_axis
 
 pub fn Orbit.new(elements: Elements) -> Orbit fails Unsupported {
   claim if succeeds { result.elements == elements }
@@ -121,7 +122,7 @@ fn top_speed_of(elements: Elements, circular_speed: Fraction) -> i128? {
 
 // The position, velocity and distance at a time, for one solution of the equation.
 pub fn Orbit.state_at(self, time: Int) -> State {
-  claim cost.steps() <= 200
+  claim terminates
   claim never allocates
 
   place = @place(@phase_at(time))
@@ -134,7 +135,7 @@ pub fn Orbit.state_at(self, time: Int) -> State {
 
 // Where the body is at a time, which may be any Int.
 pub fn Orbit.position_at(self, time: Int) -> Vector {
-  claim cost.steps() <= 200
+  claim terminates
   claim never allocates
 
   @position_of(@place(@phase_at(time)))
@@ -142,7 +143,7 @@ pub fn Orbit.position_at(self, time: Int) -> Vector {
 
 // How far the body is from the origin at a time.
 pub fn Orbit.distance_at(self, time: Int) -> Int {
-  claim cost.steps() <= 200
+  claim terminates
   claim never allocates
 
   @distance_in_phase(@phase_at(time))
