@@ -1,2 +1,70 @@
 # orbits
-Solves Kepler's equation in whole numbers, so that a space game can jump to any date and get identical positions on every machine.
+Solves Kepler's equation in whole numbers, so that a space game can jump to any date and get identical positions on every machine. Nothing is stepped forward, so nothing drifts, and a date a billion years off costs the same as tomorrow.
+
+Add it to a program with `stet add PATH/TO/orbits studio/orbits`.
+
+```stet
+import studio/orbits { Elements, Orbit }
+
+fn main() {
+  // The units are yours to choose. These are meters and milliseconds.
+  earth = Orbit(Elements {
+    semi_major_axis: 149_597_870_700,
+    eccentricity: 16_708_600,  // In billionths, so this is 0.0167086.
+    period: 31_558_149_764,
+    velocity_ticks: 1_000,  // Velocities are per 1,000 ticks, so they're in m/s.
+  })
+
+  state = earth.state_at(1_000_000 * earth.elements.period)
+  Console.print("{state.position.x} m, {state.velocity.y} m/s")  // 147098299718 m, 30287 m/s
+
+  if earth.next_crossing(150_000_000_000, after: 0) is some(crossing) {
+    Console.print("{crossing.direction} on day {crossing.time / 86_400_000}")  // outward on day 99
+  }
+}
+```
+
+Answers are in the orbit's own plane. The star is at the origin, the closest point is on the positive x axis, and the body goes counterclockwise. A time is any Int, counted in ticks.
+
+| Call | What it gives | Rough time |
+|-|-|-|
+| `Orbit(elements)` | An orbit, or the failure `Unsupported` | 400 ns |
+| `position_at(time)` | `x` and `y` | 170 ns |
+| `distance_at(time)` | The distance from the origin | 170 ns |
+| `state_at(time)` | `position`, `velocity` and `distance` together | 190 ns |
+| `next_crossing(distance, after)` | The first later tick at which the body has changed sides of that distance, and whether it went `inward` or `outward`. It's none if that never happens, and fails with `EndOfTime` if the tick won't fit in an Int | 560 ns |
+
+The times are from bench/main.stet on a 2.1 GHz Xeon, and hardly depend on the ellipse's shape. demo/main.stet draws Halley's comet and finds its next visit. Build it with `stet build demo/main.stet -o tmp/demo`, and run `tmp/demo`.
+
+## Supported orbits
+| Element | Range | Otherwise |
+|-|-|-|
+| `semi_major_axis` | 1 to 2^62 | `:size` |
+| `eccentricity` | 0 to 999,999,999 billionths, so no parabolas or hyperbolas | `:eccentricity` |
+| `period` | 1 to 2^56 ticks, which is 2 million years of milliseconds | `:period` |
+| `periapsis_time`, when the body is closest | Any Int, and 0 by default | |
+| `velocity_ticks` | At least 1, which is the default | `:velocity_ticks` |
+| The top speed that follows from these | At most 2^62 units per `velocity_ticks` | `:speed` |
+
+## Accuracy
+Answers are rounded to whole units, which costs up to half of one. With semi-major axis a, at distance r, the arithmetic adds at most:
+- a / 2^57 × √(a / r) to a coordinate or a distance. For Earth that's about a micrometer.
+- top speed / 2^56 × (a / r)^1.5 to each part of a velocity.
+
+## How it works
+A time is reduced to its place in the period, and then to a binary angle with 63 bits to a turn. A table gives a first guess at the solution. Newton steps improve it inside a bracket that shrinks with every guess, and a step that would leave the bracket is replaced by halving. One step is usually enough. After eight, only halving is used, which fixes the limit on the work. Numbers have 62 bits after the point and products have 128 bits. There are no floats, even in making the tables.
+
+## What's proved
+These are about calls that return. Overflow is checked at run time and would panic, and it's only tested that it never happens.
+- Times that are a whole number of periods apart give exactly the same position, velocity and distance. An Orbit has no call that changes it, so earlier questions can't matter.
+- The solver tries at most 71 guesses, and never gives up. Its answer meets Kepler's equation to within 2^-62 of a turn, or else is next to where the equation changes sign. That's by the package's own sine, whose accuracy is only tested.
+- A proposed step is taken if it's strictly inside the bracket, and otherwise the midpoint is. That the proposals are good ones is only tested.
+- `position_at`, `distance_at`, `state_at` and `next_crossing` always end and never allocate, and the search for a crossing tries at most 59 ticks.
+- An element outside its range is refused, and an orbit with all of them in range can only be refused for its speed.
+- A reported crossing is later than `after`, and at most a period later. By `distance_at`, the body changes sides at exactly that tick, in the direction given. `EndOfTime` only happens within a period of the largest Int.
+
+## What's only tested
+- The accuracy above, against a slow 90-bit model, on generated orbits and at the limits of every range.
+- That no earlier crossing is skipped, and that none means never. Short orbits are compared with waiting tick by tick, and long ones are checked around their crossings.
+- Where the limit on speed falls, and which reason a refusal gives.
+- That the bits are the same everywhere. A test pins a hash of the answers. By hand, it has also passed as optimized x86-64, Wasm and JavaScript.
