@@ -67,4 +67,4 @@ These are about calls that return. Overflow is checked at run time and would pan
 - The accuracy above, against a slow 90-bit model, on generated orbits and at the limits of every range.
 - That no earlier crossing is skipped, and that none means never. Short orbits are compared with waiting tick by tick, and long ones are checked around their crossings.
 - Where the limit on speed falls, and which reason a refusal gives.
-- That the bits are the same everywhere. A test pins a hash of the answers. By hand, it has also passed as optimized x86-64, Wasm and JavaScript.
+- That the bits are the same everywhere. Tests pin hashes of the answers, for the limits and for 3,000 orbits of every size, shape and period. test/targets.sh runs them as optimized native code, Wasm and JavaScript. No processor but x86-64 has been tried.
