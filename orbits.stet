@@ -79,8 +79,10 @@ pub type Orbit {
 
 pub fn Orbit.new(elements: Elements) -> Orbit fails Unsupported {
   claim if succeeds { result.elements == elements }
-  claim if succeeds { is_in_range(elements) }
-  claim if is_in_range(elements) { succeeds or fails :speed }
+  claim match first_out_of_range(elements) {
+    some(element) => fails reason and reason == element
+    none => succeeds or fails :speed
+  }
 
   Elements { semi_major_axis, eccentricity, period, periapsis_time, velocity_ticks } = elements
   if not (1 <= semi_major_axis <= max_semi_major_axis) { fail :size }
@@ -104,12 +106,13 @@ pub fn Orbit.new(elements: Elements) -> Orbit fails Unsupported {
   }
 }
 
-// README.md's limits, apart from the one on speed.
-spec fn is_in_range(elements: Elements) -> Bool {
-  1 <= elements.semi_major_axis <= 1 << 62
-    and 0 <= elements.eccentricity <= 999_999_999
-    and 1 <= elements.period <= 1 << 56
-    and elements.velocity_ticks >= 1
+// README.md's limits in the order of its table, apart from the one on speed.
+spec fn first_out_of_range(elements: Elements) -> Unsupported? {
+  if elements.semi_major_axis < 1 or elements.semi_major_axis > 1 << 62 { return :size }
+  if elements.eccentricity < 0 or elements.eccentricity > 999_999_999 { return :eccentricity }
+  if elements.period < 1 or elements.period > 1 << 56 { return :period }
+  if elements.velocity_ticks < 1 { return :velocity_ticks }
+  none
 }
 
 // A circular orbit covers 2 pi a in a period. Returns none if the top speed is over max_speed.

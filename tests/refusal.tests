@@ -1,0 +1,35 @@
+import orbits { Elements, EndOfTime, Orbit, Unsupported }
+
+test "a refusal names the first element that's out of range" {
+  // With all of these in range, the orbit is still too fast.
+  elements = Elements {
+    semi_major_axis: each(1 << 62, 0, (1 << 62) + 1),
+    eccentricity: each(999_999_999, -1, 1_000_000_000),
+    period: each(1, 0, (1 << 56) + 1),
+    velocity_ticks: each(1, 0),
+  }
+
+  if elements.semi_major_axis != 1 << 62 {
+    expect Orbit(elements) fails :size
+  } else if elements.eccentricity != 999_999_999 {
+    expect Orbit(elements) fails :eccentricity
+  } else if elements.period != 1 {
+    expect Orbit(elements) fails :period
+  } else if elements.velocity_ticks != 1 {
+    expect Orbit(elements) fails :velocity_ticks
+  } else {
+    expect Orbit(elements) fails :speed
+  }
+}
+
+test "each failure says what was wrong" {
+  expect Unsupported.all.map(reason => "{reason.name}: {reason}") == [
+    "size: an orbit's semi-major axis must be from 1 to 2^62",
+    "eccentricity: an orbit's eccentricity must be from 0 to 999,999,999 billionths",
+    "period: an orbit's period must be from 1 to 2^56 ticks",
+    "velocity_ticks: an orbit's velocity_ticks must be at least 1",
+    "speed: an orbit's top speed must be at most 2^62 units per velocity_ticks",
+  ]
+
+  expect "{EndOfTime {}}" == "the next crossing is too late for an Int to hold"
+}
