@@ -1,6 +1,8 @@
 // Fixed-point numbers with 62 bits after the point, held in an Int. Products are 128 bits wide
 // until they're rounded.
 
+part proofs/fixed
+
 pub const fraction_bits = 62
 pub const one = 1 << fraction_bits
 
@@ -11,7 +13,11 @@ pub type Fixed = Int
 pub type Fraction = Int where 0 <= it <= one
 
 // Scales a number, which may be whole or Fixed, and rounds to the nearest with ties going up.
-pub fn mul(number: Int, factor: Fraction) -> Int { round(i128(number) * factor) }
+pub fn mul(number: Int, factor: Fraction) -> Int {
+  claim result == (number * factor + one / 2).floor_div(one)
+
+  round(i128(number) * factor)
+}
 
 // Scales a wide number, from 0 to 2^62 with 62 more bits after the point, and rounds to a whole
 // one.
@@ -24,6 +30,8 @@ pub fn mul_wide(wide: i128, factor: Fixed) -> Int {
 
 // Joining the two words by hand is faster than narrowing an i128, which tests its sign.
 inline fn round(product: i128) -> Int {
+  claim result == (product + one / 2).floor_div(one)
+
   raised = product + one / 2
   Int(raised >> 64) * 4 + Int(u64.wrap(raised) >> fraction_bits)
 }
@@ -34,6 +42,8 @@ pub fn high_product(a: Int, b: Int) -> Int { Int((i128(a) * b) >> 64) }
 // Returns a * b / c, rounded toward zero. The result has to fit in an Int.
 pub fn mul_div(a: Int, b: Int, c: Int) -> Int {
   require b >= 0, c > 0
+  claim result.abs() * c <= a.abs() * b < (result.abs() + 1) * c
+  claim if a >= 0 { result >= 0 } else { result <= 0 }
 
   // The processor divides 128 bits by 64 in one instruction, which an i128's `/` doesn't use.
   product = i128(a.abs()) * b
@@ -44,6 +54,8 @@ pub fn mul_div(a: Int, b: Int, c: Int) -> Int {
 // Returns a / b as a Fixed, rounded toward zero.
 pub fn div(a: Int, b: Int) -> Fixed {
   require b > 0
+  claim result.abs() * b <= a.abs() * one < (result.abs() + 1) * b
+  claim if a >= 0 { result >= 0 } else { result <= 0 }
 
   mul_div(a, one, b)
 }
@@ -52,6 +64,8 @@ pub fn div(a: Int, b: Int) -> Fixed {
 // root's bits, which would be lost if its square were rounded to a Fixed first.
 pub fn sqrt_of_ratio(numerator: Int, denominator: Int) -> Fraction {
   require 0 <= numerator <= denominator, denominator > 0
+  claim result * result * denominator <= numerator * one * one
+  claim (result + 1) * (result + 1) * denominator > numerator * one * one
 
   scaled = i128(numerator) * one
   square = scaled / denominator * one + scaled % denominator * one / denominator
@@ -60,6 +74,7 @@ pub fn sqrt_of_ratio(numerator: Int, denominator: Int) -> Fraction {
 
 fn wide_sqrt(square: i128) -> Int {
   require 0 <= square <= i128(one) * one
+  claim 0 <= result <= one and result * result <= square < (result + 1) * (result + 1)
 
   high = u64(square >> 64)
   if high == 0 { return Int(u64(square).isqrt()) }
@@ -68,6 +83,8 @@ fn wide_sqrt(square: i128) -> Int {
   // lands on the root or just above it.
   shift = (high.bit_width() + 1) / 2
   rough = i128(u64(square >> (2 * shift)).isqrt()) << shift
+  proof leading_bits_give_rough_root(square, shift, u64(square >> (2 * shift)).isqrt())
   root = (rough + square / rough) / 2
+  proof newton_step_lands(square, rough, 1 << shift, root)
   Int(if root * root > square { root - 1 } else { root })
 }
