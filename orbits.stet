@@ -7,7 +7,7 @@
 
 pub module
 
-part crossing
+part crossing, proofs/speed
 
 import ./src/angle { Angle, Halves }
 import ./src/fixed { Fixed, Fraction, one }
@@ -84,6 +84,10 @@ pub fn Orbit.new(elements: Elements) -> Orbit fails Unsupported {
     none => succeeds or fails :speed
   }
 
+  // Rounding blurs the limit on speed, by less than one part in 2^46.
+  claim if fails :speed { is_faster_than(elements, (1 << 62) - (1 << 16)) }
+  claim if succeeds { not is_faster_than(elements, (1 << 62) + 1) }
+
   Elements { semi_major_axis, eccentricity, period, periapsis_time, velocity_ticks } = elements
   if not (1 <= semi_major_axis <= max_semi_major_axis) { fail :size }
   if not (0 <= eccentricity < eccentricity_scale) { fail :eccentricity }
@@ -92,6 +96,7 @@ pub fn Orbit.new(elements: Elements) -> Orbit fails Unsupported {
 
   circular_speed =
     fixed.sqrt_of_ratio(eccentricity_scale - eccentricity, eccentricity_scale + eccentricity)
+  proof speed_limit_is_true(elements, circular_speed)
   top_speed = top_speed_of(elements, circular_speed) else fail :speed
 
   scale_squared = eccentricity_scale * eccentricity_scale
@@ -115,11 +120,27 @@ spec fn first_out_of_range(elements: Elements) -> Unsupported? {
   none
 }
 
+// The top speed is 2 pi a / period * sqrt((1 + e) / (1 - e)). This compares squares, so it's exact
+// but for pi, which has 18 decimal places.
+spec fn is_faster_than(elements: Elements, speed: Int) -> Bool {
+  circle = 2 * 3_141_592_653_589_793_238 * elements.semi_major_axis * elements.velocity_ticks
+  allowed = 1_000_000_000_000_000_000 * speed * elements.period
+  circle * circle * (1_000_000_000 + elements.eccentricity)
+    > allowed * allowed * (1_000_000_000 - elements.eccentricity)
+}
+
 // A circular orbit covers 2 pi a in a period. Returns none if the top speed is over max_speed.
 fn top_speed_of(elements: Elements, circular_speed: Fraction) -> i128? {
+  proved require first_out_of_range(elements) is none, circular_speed > 0
+  claim (result is not none) == rounds_within_limit(elements, circular_speed)
+
   two_pi = i128(angle.half_pi) * 4 * one
   reach = i128(elements.semi_major_axis) * elements.velocity_ticks
-  speed = try reach.mul_div(two_pi, i128(elements.period) * circular_speed, :half_up)
+  divisor = i128(elements.period) * circular_speed
+  if reach > divisor { return none }  // That's over six times the limit.
+
+  speed = two_pi.mul_div(reach, divisor, :half_up) else never
+  proof scaling_keeps_order(speed, max_speed * one, divisor)
   if speed <= i128(max_speed) * one { speed } else { none }
 }
 

@@ -33,3 +33,25 @@ test "each failure says what was wrong" {
 
   expect "{EndOfTime {}}" == "the next crossing is too late for an Int to hold"
 }
+
+test "the limit on speed falls where mpmath puts it, for every shape" {
+  // The last column is the largest size whose top speed is at most 2^62.
+  for (eccentricity, period, velocity_ticks, largest) in [
+    (1, 1, 1, 733_972_625_086_527_681),
+    (16_708_600, 1_000, 7_000, 103_115_676_327_047_298),
+    (500_000_000, 1 << 56, 1 << 58, 105_939_823_273_820_579),
+    (967_140_000, 3, 1, 284_588_444_790_619_399),
+    (999_999_999, 1, 1, 16_412_126_853_689),
+    (999_999_999, 1 << 56, 1 << 42, 268_896_286_370_850_277),
+  ] {
+    fastest = Elements {
+      semi_major_axis: largest - (largest >> 46),
+      eccentricity,
+      period,
+      velocity_ticks,
+    }
+
+    expect Orbit(fastest) succeeds
+    expect Orbit(Elements { ..fastest, semi_major_axis: largest + 1 }) fails :speed
+  }
+}

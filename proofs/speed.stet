@@ -1,0 +1,66 @@
+// Why the rounded top speed that Orbit.new tests is as good as the true one.
+
+part of orbits
+
+// The test in top_speed_of, without its division.
+spec fn rounds_within_limit(elements: Elements, circular_speed: Int) -> Bool {
+  2 * (elements.semi_major_axis * elements.velocity_ticks) * (angle.half_pi * 4 * one)
+    < (2 * max_speed * one + 1) * (elements.period * circular_speed)
+}
+
+proof fn speed_limit_is_true(elements: Elements, root: Int) {
+  spec narrow = eccentricity_scale - elements.eccentricity
+  spec wide = eccentricity_scale + elements.eccentricity
+
+  require first_out_of_range(elements) is none, root >= 0
+  require root * root * wide <= narrow * one * one < (root + 1) * (root + 1) * wide
+
+  claim root >= 100_000_000_000_000
+  claim if rounds_within_limit(elements, root) {
+    not is_faster_than(elements, (1 << 62) + 1)
+  } else {
+    is_faster_than(elements, (1 << 62) - (1 << 16))
+  }
+
+  product_grows(root + 1, root + 1, 100_000_000_000_000, 100_000_000_000_000)
+  product_grows(
+    (root + 1) * (root + 1),
+    wide,
+    100_000_000_000_000 * 100_000_000_000_000,
+    2 * eccentricity_scale,
+  )
+  prove root >= 100_000_000_000_000
+  mul_monotonic(100_000_000_000_000, root, elements.period)
+  mul_nonnegative(elements.semi_major_axis, elements.velocity_ticks)
+
+  circle = 2 * 3_141_592_653_589_793_238 * elements.semi_major_axis * elements.velocity_ticks
+  span = 1_000_000_000_000_000_000 * elements.period
+  if rounds_within_limit(elements, root) {
+    below_root(circle, span * ((1 << 62) + 1), root, narrow, wide)
+  } else {
+    above_root(circle, span * ((1 << 62) - (1 << 16)), root + 1, narrow, wide)
+  }
+}
+
+// If x / y is at most a number whose square is at most narrow / wide, then so is its square.
+proof fn below_root(x: Int, y: Int, root: Int, narrow: Int, wide: Int) {
+  require 0 <= x * one <= y * root, wide >= 0, y >= 0
+  require root * root * wide <= narrow * one * one
+  claim x * x * wide <= y * y * narrow
+
+  product_grows(x * one, x * one, y * root, y * root)
+  mul_monotonic(x * x * one * one, y * y * root * root, wide)
+  mul_nonnegative(y, y)
+  mul_monotonic(root * root * wide, narrow * one * one, y * y)
+}
+
+proof fn above_root(x: Int, y: Int, root: Int, narrow: Int, wide: Int) {
+  require 0 <= y * root <= x * one, wide >= 0, y >= 1
+  require root * root * wide > narrow * one * one
+  claim x * x * wide > y * y * narrow
+
+  product_grows(y * root, y * root, x * one, x * one)
+  mul_monotonic(y * y * root * root, x * x * one * one, wide)
+  product_grows(1, 1, y, y)
+  scaling_keeps_order(narrow * one * one, root * root * wide, y * y)
+}
