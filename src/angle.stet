@@ -3,6 +3,9 @@
 // An orbit is symmetric, so only angles up to half a turn are needed. Everything is worked out from
 // the sine and cosine of half the angle. The angle's own cosine is flat at both ends, where
 // rounding would make it wobble, and a body's distance would wobble with it.
+
+part proofs/angle
+
 import ./fixed { Fixed, Fraction, high_product, one }
 
 pub const half_turn = 1 << 62
@@ -14,7 +17,8 @@ pub const half_pi: Fixed = 7_244_019_458_077_122_842
 pub const four_over_pi: Fixed = 5_871_781_006_564_002_453
 
 // The sine and cosine of half of an angle.
-pub data Halves { sin: Fraction, cos: Fraction }
+pub type Halves { pub readonly sin: Fraction, pub readonly cos: Fraction }
+  claim min(@sin, @cos) <= one / 100 * 71
 
 const cells = 512
 const cell_bits = 53  // Each cell of the table spans 2^53 units of angle.
@@ -23,6 +27,10 @@ const half_sines: List<Fraction> = List.filled_by(cells + 1, cell => half_sine_b
 // Takes the nearest angle in the table, and turns it by what's left over. Each result is within
 // about one unit of the truth, and exact at both ends.
 pub fn halves(angle: Angle) -> Halves {
+  claim result.sin == sin_at(angle) and result.cos == cos_at(angle)
+  claim never panics
+
+  proof halves_are_fractions(angle)
   cell = (angle + (1 << (cell_bits - 1))) >> cell_bits
   (sin, cos) = (half_sines[cell], half_sines[cells - cell])
 
@@ -37,6 +45,10 @@ pub fn halves(angle: Angle) -> Halves {
 
   sin_gain = high_product(cos, offset_sin) - high_product(sin, offset_versine)  // 68
   cos_loss = high_product(sin, offset_sin) + high_product(cos, offset_versine)  // 68
+  prove offset == offset_of(rest_of(angle))
+  prove offset_sin == sine_of(offset) and offset_versine == versine_of(offset)
+  prove sin + ((sin_gain + 32) >> 6) == sin_at(angle) by { unfold sin_at(angle) }
+  prove cos - ((cos_loss + 32) >> 6) == cos_at(angle) by { unfold cos_at(angle) }
   Halves { sin: sin + ((sin_gain + 32) >> 6), cos: cos - ((cos_loss + 32) >> 6) }
 }
 
