@@ -4,11 +4,12 @@
 // the sine and cosine of half the angle. The angle's own cosine is flat at both ends, where
 // rounding would make it wobble, and a body's distance would wobble with it.
 
-part proofs/angle
+part proofs/angle, proofs/smooth
 
 import ./fixed { Fixed, Fraction, high_product, one }
 
 pub const half_turn = 1 << 62
+const quarter_turn = half_turn / 2
 
 // An angle in units of 2^-63 of a turn. Read as a Fixed, it's a number of half turns.
 pub type Angle = Int where 0 <= it <= half_turn
