@@ -4,6 +4,8 @@
 // the sine and cosine of half the angle. The angle's own cosine is flat at both ends, where
 // rounding would make it wobble, and a body's distance would wobble with it.
 
+must not panic
+
 part proofs/angle, proofs/smooth
 
 import ./fixed { Fixed, Fraction, high_product, one }
@@ -23,13 +25,14 @@ pub type Halves { pub readonly sin: Fraction, pub readonly cos: Fraction }
 
 const cells = 512
 const cell_bits = 53  // Each cell of the table spans 2^53 units of angle.
-const half_sines: List<Fraction> = List.filled_by(cells + 1, cell => half_sine_by_series(cell))
+
+const half_sines: List<Fraction> =
+  List.filled_by(cells + 1, cell => half_sine_by_series(cell) else panic("the series fits"))
 
 // Takes the nearest angle in the table, and turns it by what's left over. Each result is within
 // about one unit of the truth, and exact at both ends.
 pub fn halves(angle: Angle) -> Halves {
   claim result.sin == sin_at(angle) and result.cos == cos_at(angle)
-  claim never panics
 
   proof halves_are_fractions(angle)
   cell = (angle + (1 << (cell_bits - 1))) >> cell_bits
@@ -54,7 +57,11 @@ pub fn halves(angle: Angle) -> Halves {
 }
 
 // The sine of the whole angle.
-pub fn Halves.whole_sin(self) -> Fixed { fixed.mul(2 * min(@sin, @cos), max(@sin, @cos)) }
+pub fn Halves.whole_sin(self) -> Fixed {
+  claim 0 <= result <= 2 * min(@sin, @cos)
+
+  fixed.mul(2 * min(@sin, @cos), max(@sin, @cos))
+}
 
 // The cosine of the whole angle.
 pub fn Halves.whole_cos(self) -> Fixed { (one / 2 - @haversine()) * 2 }
@@ -67,38 +74,49 @@ pub fn Halves.haversine(self) -> Fraction {
 
 // The inverse of `haversine`, to within a few units.
 pub fn from_haversine(haversine: Fraction) -> Angle {
-  if haversine <= one / 2 {
-    from_half_sine(fixed.sqrt_of_ratio(haversine, one))
-  } else {
-    half_turn - from_half_sine(fixed.sqrt_of_ratio(one - haversine, one))
-  }
+  smaller_half = fixed.sqrt_of_ratio(min(haversine, one - haversine), one)
+  proof product_grows(root_half + 1, root_half + 1, smaller_half, smaller_half)
+  angle = from_half_sine(smaller_half)
+  if haversine <= one / 2 { angle } else { half_turn - angle }
 }
 
 // This is for angles up to a quarter turn. The sine is steep there, so three Newton steps from the
-// table reach the last bits.
+// table reach the last bits. Each step is kept in that range, so the slope is never flat.
 fn from_half_sine(sin: Fraction) -> Angle {
-  var angle = (half_sines.partition_point(entry => entry <= sin) - 1) << cell_bits
+  proved require sin <= root_half
+
+  cell = half_sines.partition_point(entry => entry <= sin) - 1
+  proof cell_is_sound(max(cell, 0))
+  var angle = cell << cell_bits
   for _ in 0..3 {
+    invariant 0 <= angle <= quarter_turn
+
     here = halves(angle)
-    angle += fixed.div(sin - here.sin, fixed.mul(half_pi, here.cos))
+    proof haversine_squares_smaller_half(angle)
+    slope = fixed.mul(half_pi, here.cos)
+    step = fixed.div(sin - here.sin, slope)
+    proof mul_monotonic(one, slope, step.abs())
+    angle = (angle + step).clamp(0, quarter_turn)
   }
 
   angle
 }
 
 // Fills the table when the package is built. It sums Taylor's series with 100 bits after the point,
-// so that no entry comes from a machine's floats.
-fn half_sine_by_series(cell: Int) -> Fraction {
+// so that no entry comes from a machine's floats. None means an overflow, which stops the build.
+fn half_sine_by_series(cell: Int) -> Fraction? {
+  require 0 <= cell <= cells
+
   wide_one = i128(1) << 100
   wide_pi: i128 = 0x32_43f6_a888_5a30_8d31_3198_a2e0
   radians = wide_pi * cell / (2 * cells)
-  square = radians.mul_div(radians, wide_one, :down) else panic("it's under 3")
+  square = try radians.mul_div(radians, wide_one, :down)
 
   var sum = radians, term = radians
   for power in 3..40 by 2 {
-    term = -(term.mul_div(square, wide_one * power * (power - 1), :down) else panic("terms shrink"))
-    sum += term
+    term = try term.mul_div(square, -wide_one * power * (power - 1), :down)
+    sum = try sum.checked_add(term)
   }
 
-  Int((sum + (1 << 37)) >> 38)
+  Fraction.of(try Int.of(try sum.mul_div(1, 1 << 38, :half_up)))
 }

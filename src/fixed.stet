@@ -23,6 +23,7 @@ pub fn mul(number: Int, factor: Fraction) -> Int {
 // one.
 pub fn mul_wide(wide: i128, factor: Fixed) -> Int {
   require 0 <= wide <= i128(one) * one
+  claim result.abs() <= factor.abs()
 
   whole = Int(wide >> fraction_bits)
   round(i128(whole) * factor + mul(factor, Int(u64.wrap(wide) % one)))
@@ -42,6 +43,7 @@ pub fn high_product(a: Int, b: Int) -> Int { Int((i128(a) * b) >> 64) }
 // Returns a * b / c, rounded toward zero. The result has to fit in an Int.
 pub fn mul_div(a: Int, b: Int, c: Int) -> Int {
   require b >= 0, c > 0
+  proved require a > Int.min_value(), a.abs() * b < c << 63
   claim result.abs() * c <= a.abs() * b < (result.abs() + 1) * c
   claim if a >= 0 { result >= 0 } else { result <= 0 }
 
@@ -54,6 +56,7 @@ pub fn mul_div(a: Int, b: Int, c: Int) -> Int {
 // Returns a / b as a Fixed, rounded toward zero.
 pub fn div(a: Int, b: Int) -> Fixed {
   require b > 0
+  proved require a > Int.min_value(), a.abs() < 2 * b
   claim result.abs() * b <= a.abs() * one < (result.abs() + 1) * b
   claim if a >= 0 { result >= 0 } else { result <= 0 }
 
