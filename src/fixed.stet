@@ -15,6 +15,7 @@ pub type Fraction = Int where 0 <= it <= one
 // Scales a number, which may be whole or Fixed, and rounds to the nearest with ties going up.
 pub fn mul(number: Int, factor: Fraction) -> Int {
   claim result == (number * factor + one / 2).floor_div(one)
+  claim min(number, 0) <= result <= max(number, 0)
 
   round(i128(number) * factor)
 }

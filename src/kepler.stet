@@ -2,6 +2,11 @@
 //
 // M is the mean anomaly, which grows evenly with time. E is the eccentric anomaly, which says where
 // the body is on its ellipse, and e is the eccentricity.
+
+must not panic
+
+part proofs/kepler
+
 import ./angle { Angle, Halves, half_turn }
 import ./fixed { Fixed, Fraction, one }
 
@@ -12,17 +17,23 @@ const tolerance = 2
 const max_newton_steps = 8
 const max_steps = 1 + max_newton_steps + 62
 
+// 1 - 10^-9, which is the most stretched orbit that the package accepts.
+const most_stretched = one - 4_611_686_018
+
+pub type Eccentricity = Int where 0 <= it <= most_stretched
+
 pub type Equation {
-  pub readonly eccentricity: Fixed,
+  pub readonly eccentricity: Eccentricity,
   // e / pi with 64 bits after the point. It turns sin E into the angle that M lags behind E.
   lag: Int,
-} where 0 <= eccentricity < one
+} where 0 <= lag <= angle.four_over_pi
+  claim @lag == fixed.mul(angle.four_over_pi, @eccentricity)
 
 // `steps` counts the guesses that were tried, including the first.
 pub data Solution { anomaly: Angle, halves: Halves, steps: Int }
 
-pub fn Equation.new(eccentricity: Fixed) -> Equation {
-  require 0 <= eccentricity < one
+pub fn Equation.new(eccentricity: Eccentricity) -> Equation {
+  claim result.eccentricity == eccentricity
 
   Equation { eccentricity, lag: fixed.mul(angle.four_over_pi, eccentricity) }
 }
@@ -34,6 +45,8 @@ pub fn Equation.mean_at(self, anomaly: Angle, sin: Fixed) -> Int {
 
 // 1 - e cos E. It's how fast M grows with E, and also the body's distance in semi-major axes.
 pub fn Equation.slope(self, haversine: Fraction) -> Fixed {
+  claim one - @eccentricity <= result <= one + @eccentricity
+
   one - @eccentricity + fixed.mul(2 * @eccentricity, haversine)
 }
 
@@ -71,30 +84,55 @@ fn knot_at(anomaly: Angle) -> Knot {
 // Joins the knots on either side of the answer by a cubic that has the right slope at both. That's
 // usually right to 32 bits, so one Newton step finishes the job.
 fn Equation.first_guess(self, mean: Angle) -> Angle {
+  claim if mean == 0 or mean == half_turn { result == mean }
+
   index = @knot_before(mean)
+  proof knots_are_apart(self, index)
+  proof knots_ascend(self, 0, index)
+  proof knots_ascend(self, index + 1, 512)
   (left, right) = (knots[index], knots[index + 1])
   start = @mean_at(left.anomaly, left.sin)
   span = @mean_at(right.anomaly, right.sin) - start
   rise = right.anomaly - left.anomaly
 
+  proof share_is_a_fraction(mean - start, span)
   along: Fraction = fixed.div(mean - start, span)
+
+  proof tangent_is_gentle(self, index, left.haversine)
+  proof tangent_is_gentle(self, index, right.haversine)
   left_bend = fixed.div(span, @slope(left.haversine)) - rise
   right_bend = rise - fixed.div(span, @slope(right.haversine))
+  prove -rise <= left_bend <= rise and -rise <= right_bend <= rise
   bend = left_bend + fixed.mul(right_bend - left_bend, along)
+  prove -rise <= bend <= rise
+  proof cubic_stays_between(rise, bend, along)
   left.anomaly + fixed.mul(rise + fixed.mul(bend, one - along), along)
 }
 
 // Searches eight ways at a time, since the processor can make those comparisons side by side.
 fn Equation.knot_before(self, mean: Angle) -> Int {
+  claim 0 <= result < 512 and @knot_mean(result) <= mean
+  claim result == 511 or mean < @knot_mean(result + 1)
+
+  proof knots_ascend(self, 0, 512)
   @skip_knots(@skip_knots(@skip_knots(0, 64, mean), 8, mean), 1, mean)
 }
 
 // Moves on from `index` by up to seven strides, without passing `mean`.
 inline fn Equation.skip_knots(self, index: Int, stride: Int, mean: Angle) -> Int {
   require 1 <= stride <= 64, 0 <= index <= 512 - 8 * stride
+  claim index <= result <= index + 7 * stride
+  claim result == index or @knot_mean(result) <= mean
+  claim result == index + 7 * stride or mean < @knot_mean(result + stride)
 
   var passed = 0
   for ahead in 1..8 {
+    invariant 0 <= passed < ahead
+    invariant passed == 0 or @knot_mean(index + passed * stride) <= mean
+    invariant passed == ahead - 1 or mean < @knot_mean(index + (passed + 1) * stride)
+
+    proof mul_monotonic(passed + 1, ahead, stride)
+    proof knots_ascend(self, index + (passed + 1) * stride, index + ahead * stride)
     knot = knots[index + ahead * stride]
     passed += Int(@mean_at(knot.anomaly, knot.sin) <= mean)
   }
@@ -138,6 +176,8 @@ fn Equation.refine(self, mean: Angle, first_guess: Angle) -> Solution {
 
 // Returns none if the step is half a turn or more, which would leave any bracket.
 fn newton_step(guess: Angle, miss: Int, slope: Fixed) -> Int? {
+  proved require miss > Int.min_value()
+
   if miss.abs() >= slope { none } else { guess - fixed.div(miss, slope) }
 }
 

@@ -1,8 +1,3 @@
-// 1 - 10^-9, which is the most stretched orbit that the package accepts.
-const most_stretched = one - 4_611_686_018
-
-type Eccentricity = Int where 0 <= it <= most_stretched
-
 const shapes: List<Int> = [
   0,
   1,
