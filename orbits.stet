@@ -7,6 +7,10 @@
 
 pub module
 
+must not panic
+must terminate
+must be proved
+
 part crossing, proofs/speed
 
 import ./src/angle { Angle, Halves }
@@ -76,6 +80,10 @@ pub type Orbit {
 }
   where 0 <= first_periapsis < elements.period <= max_period
     and 1 <= elements.semi_major_axis <= max_semi_major_axis
+    and 0 <= top_speed <= i128(max_speed) * one
+  claim @first_periapsis == @elements.periapsis_time.floor_mod(@elements.period)
+  claim @angle_per_tick == (1 << 126) / @elements.period
+  claim @circular_speed * @circular_speed <= (one - @equation.eccentricity) * one
 
 pub fn Orbit.new(elements: Elements) -> Orbit fails Unsupported {
   claim if succeeds { result.elements == elements }
@@ -99,6 +107,7 @@ pub fn Orbit.new(elements: Elements) -> Orbit fails Unsupported {
   proof speed_limit_is_true(elements, circular_speed)
   top_speed = top_speed_of(elements, circular_speed) else fail :speed
 
+  proof mul_nonnegative(circular_speed * circular_speed, eccentricity)
   scale_squared = eccentricity_scale * eccentricity_scale
   Orbit {
     elements,
@@ -133,6 +142,7 @@ spec fn is_faster_than(elements: Elements, speed: Int) -> Bool {
 fn top_speed_of(elements: Elements, circular_speed: Fraction) -> i128? {
   proved require first_out_of_range(elements) is none, circular_speed > 0
   claim (result is not none) == rounds_within_limit(elements, circular_speed)
+  claim if result is some(speed) { 0 <= speed <= max_speed * one }
 
   two_pi = i128(angle.half_pi) * 4 * one
   reach = i128(elements.semi_major_axis) * elements.velocity_ticks
@@ -173,7 +183,11 @@ pub fn Orbit.distance_at(self, time: Int) -> Int {
   @distance_in_phase(@phase_at(time))
 }
 
-fn Orbit.distance_in_phase(self, phase: Int) -> Int { @distance_of(@place(phase)) }
+fn Orbit.distance_in_phase(self, phase: Int) -> Int {
+  proved require 0 <= phase <= @elements.period
+
+  @distance_of(@place(phase))
+}
 
 // The ticks since the body was last at its closest point. A time is only ever used through this, so
 // every revolution is the same.
@@ -188,13 +202,20 @@ fn Orbit.phase_at(self, time: Int) -> Int {
 data Place { halves: Halves, is_returning: Bool }
 
 fn Orbit.place(self, phase: Int) -> Place {
+  proved require 0 <= phase <= @elements.period
+
   remaining = @elements.period - phase
   solution = @equation.solve(@mean_anomaly(min(phase, remaining)))
   Place { halves: solution.halves, is_returning: remaining < phase }
 }
 
 // The angle for a phase in the first half of the orbit, rounded to the nearest.
-fn Orbit.mean_anomaly(self, phase: Int) -> Angle { Int((@angle_per_tick * phase + one) >> 63) }
+fn Orbit.mean_anomaly(self, phase: Int) -> Angle {
+  proved require 0 <= 2 * phase <= @elements.period
+
+  proof mul_monotonic(2 * phase, @elements.period, @angle_per_tick)
+  Int((@angle_per_tick * phase + one) >> 63)
+}
 
 // x = a (cos E - e), and y = b sin E.
 fn Orbit.position_of(self, place: Place) -> Vector {
@@ -208,7 +229,9 @@ fn Orbit.position_of(self, place: Place) -> Vector {
 // (1 - e) cos E / (1 - e cos E).
 fn Orbit.velocity_of(self, place: Place) -> Vector {
   slope = @equation.slope(place.halves.haversine())
+  proof leftward_share_fits(self, place.halves)
   leftward = fixed.mul_div(place.halves.whole_sin(), @circular_speed, slope)
+  proof product_grows(place.halves.whole_cos().abs(), one - @equation.eccentricity, one, slope)
   upward = fixed.mul_div(place.halves.whole_cos(), one - @equation.eccentricity, slope)
   x = fixed.mul_wide(@top_speed, leftward)
   Vector { x: if place.is_returning { x } else { -x }, y: fixed.mul_wide(@top_speed, upward) }

@@ -1,4 +1,5 @@
-// Why the rounded top speed that Orbit.new tests is as good as the true one.
+// Why the rounded top speed that Orbit.new tests is as good as the true one, and why a
+// velocity fits in an Int.
 
 part of orbits
 
@@ -63,4 +64,20 @@ proof fn above_root(x: Int, y: Int, root: Int, narrow: Int, wide: Int) {
   mul_monotonic(y * y * root * root, x * x * one * one, wide)
   product_grows(1, 1, y, y)
   scaling_keeps_order(narrow * one * one, root * root * wide, y * y)
+}
+
+// The slope may be tiny, but only where the sine and the circular speed are both small.
+proof fn leftward_share_fits(orbit: Orbit, halves: Halves) {
+  spec haversine = halves.haversine()
+
+  claim halves.whole_sin() * orbit.circular_speed < 2 * one * orbit.equation.slope(haversine)
+
+  smaller = min(halves.sin, halves.cos)
+  e = orbit.equation.eccentricity
+  product_grows(smaller, smaller, one / 100 * 71, one / 100 * 71)
+  prove 10 * (haversine + 1) * one >= 9 * smaller * smaller
+  mul_monotonic(halves.whole_sin(), 2 * smaller, orbit.circular_speed)
+  mul_nonnegative((smaller - orbit.circular_speed).abs(), (smaller - orbit.circular_speed).abs())
+  prove halves.whole_sin() * orbit.circular_speed <= smaller * smaller + (one - e) * one
+  if e >= one / 10 * 3 { mul_monotonic(one / 10 * 3, e, haversine) }
 }

@@ -3,8 +3,6 @@
 // M is the mean anomaly, which grows evenly with time. E is the eccentric anomaly, which says where
 // the body is on its ellipse, and e is the eccentricity.
 
-must not panic
-
 part proofs/kepler
 
 import ./angle { Angle, Halves, half_turn }
