@@ -29,6 +29,7 @@ pub fn Orbit.next_crossing(self, distance: Int, after: Int) -> Crossing? fails E
   }
 
   claim if fails { after > Int.max_value() - @elements.period }
+  claim never panics
   claim terminates
   claim never allocates
 

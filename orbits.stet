@@ -95,6 +95,8 @@ pub fn Orbit.new(elements: Elements) -> Orbit fails Unsupported {
   // Rounding blurs the limit on speed, by less than one part in 2^46.
   claim if fails :speed { is_faster_than(elements, (1 << 62) - (1 << 16)) }
   claim if succeeds { not is_faster_than(elements, (1 << 62) + 1) }
+  claim never panics
+  claim terminates
 
   Elements { semi_major_axis, eccentricity, period, periapsis_time, velocity_ticks } = elements
   if not (1 <= semi_major_axis <= max_semi_major_axis) { fail :size }
@@ -149,13 +151,14 @@ fn top_speed_of(elements: Elements, circular_speed: Fraction) -> i128? {
   divisor = i128(elements.period) * circular_speed
   if reach > divisor { return none }  // That's over six times the limit.
 
-  speed = two_pi.mul_div(reach, divisor, :half_up) else never
+  speed = reach.mul_div(two_pi, divisor, :half_up) else never
   proof scaling_keeps_order(speed, max_speed * one, divisor)
   if speed <= i128(max_speed) * one { speed } else { none }
 }
 
 // The position, velocity and distance at a time, for one solution of the equation.
 pub fn Orbit.state_at(self, time: Int) -> State {
+  claim never panics
   claim terminates
   claim never allocates
 
@@ -169,6 +172,7 @@ pub fn Orbit.state_at(self, time: Int) -> State {
 
 // Where the body is at a time, which may be any Int.
 pub fn Orbit.position_at(self, time: Int) -> Vector {
+  claim never panics
   claim terminates
   claim never allocates
 
@@ -177,6 +181,7 @@ pub fn Orbit.position_at(self, time: Int) -> Vector {
 
 // How far the body is from the origin at a time.
 pub fn Orbit.distance_at(self, time: Int) -> Int {
+  claim never panics
   claim terminates
   claim never allocates
 

@@ -4,6 +4,8 @@
 // the sine and cosine of half the angle. The angle's own cosine is flat at both ends, where
 // rounding would make it wobble, and a body's distance would wobble with it.
 
+must not panic
+
 part proofs/angle, proofs/smooth
 
 import ./fixed { Fixed, Fraction, high_product, one }

@@ -1,6 +1,8 @@
 // Fixed-point numbers with 62 bits after the point, held in an Int. Products are 128 bits wide
 // until they're rounded.
 
+must not panic
+
 part proofs/fixed
 
 pub const fraction_bits = 62

@@ -3,6 +3,8 @@
 // M is the mean anomaly, which grows evenly with time. E is the eccentric anomaly, which says where
 // the body is on its ellipse, and e is the eccentricity.
 
+must not panic
+
 part proofs/kepler
 
 import ./angle { Angle, Halves, half_turn }
@@ -148,11 +150,12 @@ fn Equation.refine(self, mean: Angle, first_guess: Angle) -> Solution {
     invariant 0 <= low <= guess <= high <= half_turn and low < high
     invariant @miss(low, mean) <= 0 <= @miss(high, mean)
     invariant 1 <= steps <= max_steps
+    invariant steps == 1 or low < guess < high
     invariant if steps > 1 + max_newton_steps {
       guess == low + (high - low) / 2 and 2 <= high - low <= 2 << (max_steps - steps)
     }
 
-    decreases max_steps - steps
+    decreases (Int(steps == 1), high - low)
 
     halves = angle.halves(guess)
     miss = @mean_at(guess, halves.whole_sin()) - mean
