@@ -28,12 +28,33 @@ pub fn Orbit.next_crossing(self, distance: Int, after: Int) -> Crossing? fails E
     }
   }
 
+  // No crossing is skipped, none means never, and a failure hides no crossing that an Int can hold.
+  claim if succeeds and result is some(crossing) {
+    every time in after..crossing.time { @is_on_same_side(distance, after, time) }
+  }
+
+  claim if succeeds and result is none {
+    every time: Int { @is_on_same_side(distance, after, time) }
+  }
+
+  claim if fails {
+    every time in after..=Int.max_value() { @is_on_same_side(distance, after, time) }
+  }
+
   claim if fails { after > Int.max_value() - @elements.period }
   claim never panics
   claim terminates
   claim never allocates
 
-  leaves = try @first_phase_beyond(distance)
+  leaves = @first_phase_beyond(distance) else {
+    prove every time: Int { @is_on_same_side(distance, after, time) } by {
+      distance_is_between_ends(self, after)
+      distance_is_between_ends(self, time)
+    }
+
+    return none
+  }
+
   returns = @elements.period - leaves + 1
 
   now = @phase_at(after)
@@ -45,12 +66,17 @@ pub fn Orbit.next_crossing(self, distance: Int, after: Int) -> Crossing? fails E
     (leaves + @elements.period, Direction.outward)
   }
 
+  proof stays_on_its_side(self, distance, leaves, after, phase - now)
   time = after.checked_add(phase - now) else fail EndOfTime {}
   proof phase_advances(self, after, time)
   proof phase_advances(self, after, time - 1)
   proof distances_mirror(self, leaves)
   proof distances_mirror(self, leaves - 1)
   Crossing { time, direction }
+}
+
+spec fn Orbit.is_on_same_side(self, distance: Int, time: Int, other: Int) -> Bool {
+  (@distance_at(time) <= distance) == (@distance_at(other) <= distance)
 }
 
 // The estimate and its neighbors nearly always settle a search. Halving does the rest if they
@@ -65,8 +91,14 @@ fn Orbit.first_phase_beyond(self, distance: Int) -> Int? {
       and @distance_in_phase(phase - 1) <= distance < @distance_in_phase(phase)
   }
 
-  estimate = try @estimate_last_phase_within(distance)
+  claim if result is none {
+    distance < @distance_in_phase(0) or @distance_in_phase(@elements.period / 2) <= distance
+  }
+
   last = @elements.period / 2
+  proof distance_is_on_ellipse(self, 0)
+  proof distance_is_on_ellipse(self, last)
+  estimate = try @estimate_last_phase_within(distance)
 
   var within = -1, beyond = last + 1, probes = 0
   while beyond - within > 1 {
@@ -96,30 +128,17 @@ fn Orbit.first_phase_beyond(self, distance: Int) -> Int? {
 // Runs the formulas backward, from the distance to E, to M and to a tick. Returns none if the whole
 // ellipse is on one side.
 fn Orbit.estimate_last_phase_within(self, distance: Int) -> Int? {
+  claim (result is none) == not (@closest() <= distance < @farthest())
+
   // The halves that are added here and below undo the two roundings in distance_of.
   slope = (i128(distance) * one + one / 2 - 1).floor_div(@elements.semi_major_axis)
   rise = slope - @equation.slope(0)
   full_rise = 2 * @equation.eccentricity
+  proof scaling_keeps_order(slope, one - @equation.eccentricity, @elements.semi_major_axis)
+  proof scaling_keeps_order(slope, one + @equation.eccentricity, @elements.semi_major_axis)
   if not (0 <= rise < full_rise) { return none }
 
   anomaly = angle.from_haversine(Int((rise * one + one / 2) / full_rise))
   mean = @equation.mean_at(anomaly, angle.halves(anomaly).whole_sin())
   Int((i128(mean) * @elements.period) >> 63)
-}
-
-// The phase counts ticks, and starts again at each periapsis.
-proof fn phase_advances(orbit: Orbit, time: Int, later: Int) {
-  spec period = orbit.elements.period
-  spec unwrapped = orbit.phase_at(time) + later - time
-
-  require time <= later, unwrapped < 2 * period
-
-  claim orbit.phase_at(later) == if unwrapped < period { unwrapped } else { unwrapped - period }
-}
-
-// The way back is as far from the origin as the way out.
-proof fn distances_mirror(orbit: Orbit, phase: Int) {
-  require 0 <= phase <= orbit.elements.period
-
-  claim orbit.distance_in_phase(orbit.elements.period - phase) == orbit.distance_in_phase(phase)
 }

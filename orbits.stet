@@ -11,7 +11,7 @@ must not panic
 must terminate
 must be proved
 
-part crossing, proofs/speed
+part crossing, proofs/crossing, proofs/speed
 
 import ./src/angle { Angle, Halves }
 import ./src/fixed { Fixed, Fraction, one }

@@ -5,7 +5,7 @@
 
 must not panic
 
-part proofs/kepler
+part proofs/kepler, proofs/order
 
 import ./angle { Angle, Halves, half_turn }
 import ./fixed { Fixed, Fraction, one }
