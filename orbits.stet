@@ -11,7 +11,7 @@ must not panic
 must terminate
 must be proved
 
-part crossing, proofs/crossing, proofs/speed
+part crossing, laws, proofs/crossing, proofs/speed
 
 import ./src/angle { Angle, Halves }
 import ./src/fixed { Fixed, Fraction, one }
@@ -209,6 +209,9 @@ data Place { halves: Halves, is_returning: Bool }
 fn Orbit.place(self, phase: Int) -> Place {
   proved require 0 <= phase <= @elements.period
 
+  // Each end of the ellipse is its own mirror image.
+  claim if phase == 0 or 2 * phase == @elements.period { result.halves.whole_sin() == 0 }
+
   remaining = @elements.period - phase
   solution = @equation.solve(@mean_anomaly(min(phase, remaining)))
   Place { halves: solution.halves, is_returning: remaining < phase }
@@ -217,6 +220,7 @@ fn Orbit.place(self, phase: Int) -> Place {
 // The angle for a phase in the first half of the orbit, rounded to the nearest.
 fn Orbit.mean_anomaly(self, phase: Int) -> Angle {
   proved require 0 <= 2 * phase <= @elements.period
+  claim if 2 * phase == @elements.period { result == angle.half_turn }
 
   proof mul_monotonic(2 * phase, @elements.period, @angle_per_tick)
   Int((@angle_per_tick * phase + one) >> 63)

@@ -53,9 +53,14 @@ pub fn Equation.slope(self, haversine: Fraction) -> Fixed {
 // Returns E, given M.
 pub fn Equation.solve(self, mean: Angle) -> Solution {
   claim @is_root(result.anomaly, mean) and result.halves == angle.halves(result.anomaly)
+  claim if mean == 0 or mean == half_turn {
+    result.anomaly == mean and result.halves.whole_sin() == 0
+  }
+
   claim result.steps <= 71
   claim terminates
 
+  proof angle.ends_are_exact()
   @refine(mean, @first_guess(mean))
 }
 
@@ -143,6 +148,7 @@ inline fn Equation.skip_knots(self, index: Int, stride: Int, mean: Angle) -> Int
 // Finds the answer from any first guess, however poor.
 fn Equation.refine(self, mean: Angle, first_guess: Angle) -> Solution {
   claim @is_root(result.anomaly, mean) and result.halves == angle.halves(result.anomaly)
+  claim if @miss(first_guess, mean) == 0 { result.anomaly == first_guess }
   claim result.steps <= max_steps
 
   var low = 0, high = half_turn, guess = first_guess, steps = 1
@@ -151,6 +157,7 @@ fn Equation.refine(self, mean: Angle, first_guess: Angle) -> Solution {
     invariant @miss(low, mean) <= 0 <= @miss(high, mean)
     invariant 1 <= steps <= max_steps
     invariant steps == 1 or low < guess < high
+    invariant if @miss(first_guess, mean) == 0 { guess == first_guess }
     invariant if steps > 1 + max_newton_steps {
       guess == low + (high - low) / 2 and 2 <= high - low <= 2 << (max_steps - steps)
     }

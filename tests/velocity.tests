@@ -74,3 +74,14 @@ test "a state has the same position and distance as the separate calls" (
   expect orbit.state_at(time).position == orbit.position_at(time)
   expect orbit.state_at(time).distance == orbit.distance_at(time)
 }
+
+test "the way back is the exact mirror image of the way out" (sample: AnyOrbit, offset: Wide) {
+  elements = Elements { ..sample.elements(), periapsis_time: 77 }
+  orbit = Orbit(elements)
+  for ticks in [0, 1, offset.up_to(62), elements.period / 2] {
+    (out, back) = (orbit.state_at(77 + ticks), orbit.state_at(77 - ticks))
+    expect back.position == Vector { x: out.position.x, y: -out.position.y }
+    expect back.velocity == Vector { x: -out.velocity.x, y: out.velocity.y }
+    expect back.distance == out.distance
+  }
+}

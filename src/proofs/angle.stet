@@ -127,3 +127,11 @@ proof fn halves_are_fractions(angle: Angle) {
   unfold sin_at(angle)
   unfold cos_at(angle)
 }
+
+const ends_are_on_axis: Bool = halves(0).whole_sin() == 0 and halves(half_turn).whole_sin() == 0
+
+pub proof fn ends_are_exact() {
+  claim halves(0).whole_sin() == 0 and halves(half_turn).whole_sin() == 0
+
+  prove ends_are_on_axis
+}
