@@ -49,7 +49,7 @@ pub fn Orbit.next_crossing(self, distance: Int, after: Int) -> Crossing? fails E
   leaves = @first_phase_beyond(distance) else {
     prove every time: Int { @is_on_same_side(distance, after, time) } by {
       distance_is_between_ends(self, after)
-      distance_is_between_ends(self, time)
+      distance_is_between_ends(self, time)  // Both ends are on one side, so every tick is.
     }
 
     return none
@@ -69,9 +69,6 @@ pub fn Orbit.next_crossing(self, distance: Int, after: Int) -> Crossing? fails E
   proof stays_on_its_side(self, distance, leaves, after, phase - now)
   time = after.checked_add(phase - now) else fail EndOfTime {}
   proof phase_advances(self, after, time)
-  proof phase_advances(self, after, time - 1)
-  proof distances_mirror(self, leaves)
-  proof distances_mirror(self, leaves - 1)
   Crossing { time, direction }
 }
 
@@ -96,8 +93,6 @@ fn Orbit.first_phase_beyond(self, distance: Int) -> Int? {
   }
 
   last = @elements.period / 2
-  proof distance_is_on_ellipse(self, 0)
-  proof distance_is_on_ellipse(self, last)
   estimate = try @estimate_last_phase_within(distance)
 
   var within = -1, beyond = last + 1, probes = 0

@@ -24,7 +24,6 @@ pub proof fn way_back_mirrors_way_out(orbit: Orbit, time: Int, other: Int, revol
   scaling_keeps_order(turns, 0, period)
   scaling_keeps_order(turns, 1, period)
   prove (phase == 0 and other_phase == 0) or phase + other_phase == period
-  cases phase == other_phase
 }
 
 // What's proved of a state therefore holds for the separate calls too.
@@ -36,8 +35,6 @@ pub proof fn calls_agree(orbit: Orbit, time: Int) {
 // The closest point falls on a tick, so no close pass is missed.
 pub proof fn periapsis_is_closest(orbit: Orbit, time: Int) {
   claim 0 <= orbit.distance_at(orbit.elements.periapsis_time) <= orbit.distance_at(time)
-
-  prove orbit.phase_at(orbit.elements.periapsis_time) == 0
 
   distance_is_between_ends(orbit, time)
 }

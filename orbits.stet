@@ -109,7 +109,6 @@ pub fn Orbit.new(elements: Elements) -> Orbit fails Unsupported {
   proof speed_limit_is_true(elements, circular_speed)
   top_speed = top_speed_of(elements, circular_speed) else fail :speed
 
-  proof mul_nonnegative(circular_speed * circular_speed, eccentricity)
   scale_squared = eccentricity_scale * eccentricity_scale
   Orbit {
     elements,
@@ -152,7 +151,6 @@ fn top_speed_of(elements: Elements, circular_speed: Fraction) -> i128? {
   if reach > divisor { return none }  // That's over six times the limit.
 
   speed = reach.mul_div(two_pi, divisor, :half_up) else never
-  proof scaling_keeps_order(speed, max_speed * one, divisor)
   if speed <= i128(max_speed) * one { speed } else { none }
 }
 
@@ -240,7 +238,6 @@ fn Orbit.velocity_of(self, place: Place) -> Vector {
   slope = @equation.slope(place.halves.haversine())
   proof leftward_share_fits(self, place.halves)
   leftward = fixed.mul_div(place.halves.whole_sin(), @circular_speed, slope)
-  proof product_grows(place.halves.whole_cos().abs(), one - @equation.eccentricity, one, slope)
   upward = fixed.mul_div(place.halves.whole_cos(), one - @equation.eccentricity, slope)
   x = fixed.mul_wide(@top_speed, leftward)
   Vector { x: if place.is_returning { x } else { -x }, y: fixed.mul_wide(@top_speed, upward) }

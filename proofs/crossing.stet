@@ -28,21 +28,11 @@ spec fn Orbit.farthest(self) -> Int {
   fixed.mul(one + @equation.eccentricity, @elements.semi_major_axis)
 }
 
-proof fn distance_is_on_ellipse(orbit: Orbit, phase: Int) {
-  require 0 <= phase <= orbit.elements.period
-  claim orbit.closest() <= orbit.distance_in_phase(phase) <= orbit.farthest()
-
-  slope = orbit.equation.slope(orbit.place(phase).halves.haversine())
-  mul_monotonic(one - orbit.equation.eccentricity, slope, orbit.elements.semi_major_axis)
-  mul_monotonic(slope, one + orbit.equation.eccentricity, orbit.elements.semi_major_axis)
-}
-
 proof fn ticks_are_apart(orbit: Orbit, phase: Int, later: Int) {
   require 0 <= phase < later <= orbit.elements.period / 2
   claim orbit.mean_anomaly(later) - orbit.mean_anomaly(phase) >= 127
 
   quotient_bound(1 << 126, orbit.elements.period, 1 << 70)
-  scaling_keeps_order(phase, later, orbit.angle_per_tick)
 }
 
 proof fn distance_never_falls(orbit: Orbit, phase: Int, later: Int) {
@@ -53,13 +43,7 @@ proof fn distance_never_falls(orbit: Orbit, phase: Int, later: Int) {
     ticks_are_apart(orbit, phase, later)
     kepler.solutions_rise(orbit.equation, orbit.mean_anomaly(phase), orbit.mean_anomaly(later))
     (before, after) = (orbit.place(phase).halves.haversine(), orbit.place(later).halves.haversine())
-    prove before <= after
     mul_monotonic(before, after, 2 * orbit.equation.eccentricity)
-    mul_monotonic(
-      orbit.equation.slope(before),
-      orbit.equation.slope(after),
-      orbit.elements.semi_major_axis,
-    )
   }
 }
 
@@ -73,7 +57,6 @@ proof fn distance_is_between_ends(orbit: Orbit, time: Int) {
 
   claim orbit.distance_in_phase(0) <= orbit.distance_at(time) <= orbit.distance_in_phase(last)
 
-  distances_mirror(orbit, orbit.phase_at(time))
   distance_never_falls(orbit, 0, orbit.outward_phase(time))
   distance_never_falls(orbit, orbit.outward_phase(time), last)
 }
@@ -89,6 +72,7 @@ proof fn side_follows_phase(orbit: Orbit, distance: Int, leaves: Int, time: Int)
   claim (orbit.distance_at(time) > distance)
     == (leaves <= orbit.phase_at(time) <= orbit.elements.period - leaves)
 
+  // A tick on the way back is judged by its mirror image.
   distances_mirror(orbit, orbit.phase_at(time))
   if orbit.outward_phase(time) < leaves {
     distance_never_falls(orbit, orbit.outward_phase(time), leaves - 1)
@@ -115,8 +99,8 @@ proof fn stays_on_its_side(orbit: Orbit, distance: Int, leaves: Int, after: Int,
   claim every time: Int {
     if after <= time < after + wait { orbit.is_on_same_side(distance, after, time) }
   } by {
+    // The side depends only on the phase, and the two phases are in the same stretch.
     if after <= time < after + wait {
-      phase_advances(orbit, after, time)
       side_follows_phase(orbit, distance, leaves, after)
       side_follows_phase(orbit, distance, leaves, time)
     }

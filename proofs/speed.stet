@@ -24,15 +24,6 @@ proof fn speed_limit_is_true(elements: Elements, root: Int) {
   }
 
   product_grows(root + 1, root + 1, 100_000_000_000_000, 100_000_000_000_000)
-  product_grows(
-    (root + 1) * (root + 1),
-    wide,
-    100_000_000_000_000 * 100_000_000_000_000,
-    2 * eccentricity_scale,
-  )
-  prove root >= 100_000_000_000_000
-  mul_monotonic(100_000_000_000_000, root, elements.period)
-  mul_nonnegative(elements.semi_major_axis, elements.velocity_ticks)
 
   circle = 2 * 3_141_592_653_589_793_238 * elements.semi_major_axis * elements.velocity_ticks
   span = 1_000_000_000_000_000_000 * elements.period
@@ -51,7 +42,6 @@ proof fn below_root(x: Int, y: Int, root: Int, narrow: Int, wide: Int) {
 
   product_grows(x * one, x * one, y * root, y * root)
   mul_monotonic(x * x * one * one, y * y * root * root, wide)
-  mul_nonnegative(y, y)
   mul_monotonic(root * root * wide, narrow * one * one, y * y)
 }
 
@@ -61,8 +51,6 @@ proof fn above_root(x: Int, y: Int, root: Int, narrow: Int, wide: Int) {
   claim x * x * wide > y * y * narrow
 
   product_grows(y * root, y * root, x * one, x * one)
-  mul_monotonic(y * y * root * root, x * x * one * one, wide)
-  product_grows(1, 1, y, y)
   scaling_keeps_order(narrow * one * one, root * root * wide, y * y)
 }
 

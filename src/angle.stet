@@ -49,10 +49,8 @@ pub fn halves(angle: Angle) -> Halves {
 
   sin_gain = high_product(cos, offset_sin) - high_product(sin, offset_versine)  // 68
   cos_loss = high_product(sin, offset_sin) + high_product(cos, offset_versine)  // 68
-  prove offset == offset_of(rest_of(angle))
-  prove offset_sin == sine_of(offset) and offset_versine == versine_of(offset)
-  prove sin + ((sin_gain + 32) >> 6) == sin_at(angle) by { unfold sin_at(angle) }
-  prove cos - ((cos_loss + 32) >> 6) == cos_at(angle) by { unfold cos_at(angle) }
+  prove sin + ((sin_gain + 32) >> 6) == sin_at(angle)
+  prove cos - ((cos_loss + 32) >> 6) == cos_at(angle)
   Halves { sin: sin + ((sin_gain + 32) >> 6), cos: cos - ((cos_loss + 32) >> 6) }
 }
 
@@ -75,7 +73,6 @@ pub fn Halves.haversine(self) -> Fraction {
 // The inverse of `haversine`, to within a few units.
 pub fn from_haversine(haversine: Fraction) -> Angle {
   smaller_half = fixed.sqrt_of_ratio(min(haversine, one - haversine), one)
-  proof product_grows(root_half + 1, root_half + 1, smaller_half, smaller_half)
   angle = from_half_sine(smaller_half)
   if haversine <= one / 2 { angle } else { half_turn - angle }
 }

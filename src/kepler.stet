@@ -107,9 +107,7 @@ fn Equation.first_guess(self, mean: Angle) -> Angle {
   proof tangent_is_gentle(self, index, right.haversine)
   left_bend = fixed.div(span, @slope(left.haversine)) - rise
   right_bend = rise - fixed.div(span, @slope(right.haversine))
-  prove -rise <= left_bend <= rise and -rise <= right_bend <= rise
   bend = left_bend + fixed.mul(right_bend - left_bend, along)
-  prove -rise <= bend <= rise
   proof cubic_stays_between(rise, bend, along)
   left.anomaly + fixed.mul(rise + fixed.mul(bend, one - along), along)
 }
@@ -119,7 +117,6 @@ fn Equation.knot_before(self, mean: Angle) -> Int {
   claim 0 <= result < 512 and @knot_mean(result) <= mean
   claim result == 511 or mean < @knot_mean(result + 1)
 
-  proof knots_ascend(self, 0, 512)
   @skip_knots(@skip_knots(@skip_knots(0, 64, mean), 8, mean), 1, mean)
 }
 
@@ -132,11 +129,10 @@ inline fn Equation.skip_knots(self, index: Int, stride: Int, mean: Angle) -> Int
 
   var passed = 0
   for ahead in 1..8 {
-    invariant 0 <= passed < ahead
+    // The knots are in order, so those that were passed come before those that weren't.
     invariant passed == 0 or @knot_mean(index + passed * stride) <= mean
     invariant passed == ahead - 1 or mean < @knot_mean(index + (passed + 1) * stride)
 
-    proof mul_monotonic(passed + 1, ahead, stride)
     proof knots_ascend(self, index + (passed + 1) * stride, index + ahead * stride)
     knot = knots[index + ahead * stride]
     passed += Int(@mean_at(knot.anomaly, knot.sin) <= mean)
@@ -155,9 +151,12 @@ fn Equation.refine(self, mean: Angle, first_guess: Angle) -> Solution {
   loop {
     invariant 0 <= low <= guess <= high <= half_turn and low < high
     invariant @miss(low, mean) <= 0 <= @miss(high, mean)
-    invariant 1 <= steps <= max_steps
+
+    // Only the first guess may be on the bracket's edge, so each later one shrinks it.
     invariant steps == 1 or low < guess < high
-    invariant if @miss(first_guess, mean) == 0 { guess == first_guess }
+
+    // Once the Newton steps run out, the halvings that are left are enough.
+    invariant 1 <= steps <= max_steps
     invariant if steps > 1 + max_newton_steps {
       guess == low + (high - low) / 2 and 2 <= high - low <= 2 << (max_steps - steps)
     }

@@ -1,4 +1,4 @@
-// Why `halves` stays between 0 and 1.
+// Why `halves` stays between 0 and 1, and is exact at both ends.
 
 part of angle
 
@@ -87,8 +87,6 @@ proof fn cell_is_sound(cell: Int) {
 proof fn product_is_within(a: Int, b: Int, most_a: Int, most_b: Int) {
   require a.abs() <= most_a, b.abs() <= most_b
   claim (a * b).abs() <= most_a * most_b
-
-  product_grows(a.abs(), b.abs(), most_a, most_b)
 }
 
 proof fn series_are_small(offset: Int) {
@@ -101,14 +99,9 @@ proof fn series_are_small(offset: Int) {
   claim 0 <= versine_of(offset) <= max_offset / 1_000
 
   product_grows(offset.abs(), offset.abs(), max_offset, max_offset)
-  prove 0 <= square <= max_square
   product_grows(offset.abs(), square, offset.abs(), max_square)
   cube = high(offset, square)
-  prove min(offset, 0) <= cube <= max(offset, 0) and cube.abs() <= max_cube
   product_grows(cube.abs(), cube_factor_of(square), cube.abs(), one)
-  product_grows(square, high(square, (1 << 52) / 24), square, 1 << 44)
-  unfold sine_of(offset)
-  unfold versine_of(offset)
 }
 
 proof fn halves_are_fractions(angle: Angle) {
@@ -124,8 +117,6 @@ proof fn halves_are_fractions(angle: Angle) {
   product_is_within(sin, sine_of(offset), sin, max_offset)
   product_grows(sin, versine_of(offset), one, max_offset / 1_000)
   product_grows(cos, versine_of(offset), one, max_offset / 1_000)
-  unfold sin_at(angle)
-  unfold cos_at(angle)
 }
 
 const ends_are_on_axis: Bool = halves(0).whole_sin() == 0 and halves(half_turn).whole_sin() == 0

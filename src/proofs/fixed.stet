@@ -12,10 +12,6 @@ proof fn leading_bits_give_rough_root(square: Int, shift: Int, leading_root: Int
 
   claim step * step <= rough
   claim rough * rough <= square < (rough + step) * (rough + step)
-
-  product_grows(leading_root + 1, leading_root + 1, 1 << 31, 1 << 31)
-  prove leading_root >= 1 << 31
-  cases shift
 }
 
 proof fn newton_step_lands(square: Int, rough: Int, step: Int, root: Int) {
@@ -24,16 +20,4 @@ proof fn newton_step_lands(square: Int, rough: Int, step: Int, root: Int) {
   require root == (rough + square / rough) / 2
   claim rough <= root <= rough + step
   claim (root - 1) * (root - 1) <= square < (root + 1) * (root + 1)
-
-  quotient = square / rough
-  gain = root - rough
-  prove quotient * rough <= square < (quotient + 1) * rough
-  scaling_keeps_order(quotient + 1, rough, rough)
-  prove gain >= 0
-  mul_monotonic(rough + 2 * gain, quotient, rough)
-  mul_monotonic(quotient + 1, rough + 2 * gain + 2, rough)
-  scaling_keeps_order(gain, step, rough)
-  prove gain <= step
-  product_grows(gain, gain, step, step)
-  mul_nonnegative(gain + 1, gain + 1)
 }

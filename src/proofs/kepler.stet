@@ -58,11 +58,9 @@ proof fn knots_are_apart(equation: Equation, index: Int) {
   gain = right.sin - left.sin
   lag_error = equation.lag * one - angle.four_over_pi * e
   drop_error = gain * angle.four_over_pi - drop * 4 * one
-  prove lag_error.abs() <= one / 2 and 0 <= drop_error < 4 * one
   product_grows(gain.abs(), lag_error.abs(), one, one / 2)
   product_grows(drop_error, e, 4 * one, one)
   prove (gain * equation.lag - 4 * drop * e).abs() <= 5 * one
-  prove ((rise - span) * 4 * one - gain * equation.lag).abs() <= 4 * one
   product_grows(drop.abs(), e, drop.abs(), most_stretched)
 }
 
@@ -72,8 +70,6 @@ proof fn knots_ascend(equation: Equation, from: Int, to: Int) {
   claim equation.knot_mean(to) - equation.knot_mean(from) >= to - from
   claim equation.knot_mean(0) == 0 and equation.knot_mean(512) == half_turn
   claim knots[0].anomaly == 0 and knots[512].anomaly == half_turn
-
-  prove knots_are_sound
 
   if from < to {
     knots_ascend(equation, from, to - 1)
@@ -86,9 +82,6 @@ proof fn share_is_a_fraction(share: Int, whole: Int) {
   claim 0 <= fixed.div(share, whole) <= one
   claim if share == 0 { fixed.div(share, whole) == 0 }
   claim if share == whole { fixed.div(share, whole) == one }
-
-  scaling_keeps_order(fixed.div(share, whole), one, whole)
-  scaling_keeps_order(0, fixed.div(share, whole), whole)
 }
 
 // The tangent at either knot rises by at most twice what the curve does.
@@ -104,17 +97,13 @@ proof fn tangent_is_gentle(equation: Equation, index: Int, haversine: Fraction) 
   claim 0 < span < 2 * slope and 0 <= fixed.div(span, slope) <= 2 * rise
 
   knots_are_apart(equation, index)
-  prove 1 << 44 <= rise <= 1 << 54
   e = equation.eccentricity
   gap_suits_any_orbit(rise, drop_between(left, right), left.haversine, e)
   mul_monotonic(left.haversine, haversine, e)
-  prove one * one - e * one + 2 * e * left.haversine <= (slope + 1) * one
   mul_monotonic(one * one - e * one + 2 * e * left.haversine, (slope + 1) * one, rise)
   product_grows(1 << 44, 1 << 32, rise, slope)
   prove span * one <= 2 * rise * slope
   mul_monotonic(rise, 1 << 54, slope)
-  prove 0 < span < 2 * slope
-  scaling_keeps_order(2 * rise, fixed.div(span, slope), slope)
 }
 
 // Both sides are linear in e, so it's enough that this holds at both ends of its range.
@@ -125,10 +114,8 @@ proof fn gap_suits_any_orbit(rise: Int, drop: Int, haversine: Int, e: Int) {
   claim 100 * one * (rise * one - drop * e)
     <= 197 * rise * (one * one - e * one + 2 * e * haversine)
 
-  mul_monotonic(((haversine * most_stretched) >> 61) * one, 2 * haversine * most_stretched, rise)
   loss = 197 * rise * (one - 2 * haversine) - 100 * one * drop
   prove loss * most_stretched <= 97 * one * one * rise
-  if loss >= 0 { mul_monotonic(e, most_stretched, loss) } else { mul_nonnegative(-loss, e) }
 }
 
 proof fn cubic_stays_between(rise: Int, bend: Int, along: Fraction) {
@@ -140,13 +127,8 @@ proof fn cubic_stays_between(rise: Int, bend: Int, along: Fraction) {
   claim if along == one { fixed.mul(height, along) == rise }
 
   mul_monotonic(bend, rise, one - along)
-  mul_monotonic(-rise, bend, one - along)
   mul_nonnegative(rise, along)
   prove 0 <= height <= 2 * rise
   prove height * one <= rise * (2 * one - along) + one / 2
-  mul_monotonic(height * one, rise * (2 * one - along) + one / 2, along)
   mul_nonnegative(one - along, one - along)
-  mul_nonnegative(rise, (one - along) * (one - along))
-  mul_nonnegative(height, along)
-  cases along == one
 }

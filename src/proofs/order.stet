@@ -15,8 +15,6 @@ proof fn mean_moves(equation: Equation, from: Angle, to: Angle) {
   most_lag = fixed.mul(angle.four_over_pi, most_stretched)
   prove 0 <= equation.lag <= most_lag
   product_grows(gain.abs(), equation.lag, gain.abs(), most_lag)
-  prove ((to - from - change) * 4 * one - gain * equation.lag).abs() <= 4 * one
-  cases gain >= 0
 }
 
 proof fn root_is_close(equation: Equation, anomaly: Angle, mean: Angle) {
@@ -27,7 +25,7 @@ proof fn root_is_close(equation: Equation, anomaly: Angle, mean: Angle) {
   if anomaly < half_turn { mean_moves(equation, anomaly, anomaly + 1) }
 }
 
-// Two ticks are at least this far apart, even in the longest period.
+// Two ticks are at least 127 units of angle apart, even in the longest period.
 pub proof fn solutions_rise(equation: Equation, from: Angle, to: Angle) {
   require to - from >= 127
   claim equation.solve(from).halves.haversine() <= equation.solve(to).halves.haversine()
@@ -36,6 +34,8 @@ pub proof fn solutions_rise(equation: Equation, from: Angle, to: Angle) {
   root_is_close(equation, earlier, from)
   root_is_close(equation, later, to)
   mean_moves(equation, min(earlier, later), max(earlier, later))
+
+  // Their values of M are over 100 apart, which M's slope and roughness can't account for.
   prove later - earlier >= 8
   angle.haversine_rises(earlier, later)
 }

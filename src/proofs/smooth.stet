@@ -24,7 +24,6 @@ proof fn product_moves(a: Int, b: Int, next_a: Int, next_b: Int, most_a: Int, mo
   claim (next_a * next_b - a * b).abs() <= (next_a - a).abs() * most_b + most_a * (next_b - b).abs()
 
   product_is_within(next_a - a, next_b, (next_a - a).abs(), most_b)
-  product_is_within(a, next_b - b, most_a, (next_b - b).abs())
 }
 
 proof fn square_moves(from: Int, to: Int) {
@@ -37,9 +36,6 @@ proof fn square_moves(from: Int, to: Int) {
   claim if to <= 0 { change <= 0 }
 
   product_is_within(to - from, to + from, to - from, 2 * max_offset)
-  prove (to * to - from * from).abs() <= 2 * max_offset * (to - from)
-  product_grows(from, from, to, to)
-  product_grows(-to, -to, -from, -from)
 }
 
 proof fn versine_moves(from: Int, to: Int) {
@@ -50,17 +46,11 @@ proof fn versine_moves(from: Int, to: Int) {
   claim 65_189 * (change.abs() - 2) <= 100 * (to - from)
   claim if from >= 0 { change >= -2 }
 
-  series_are_small(from)
-  series_are_small(to)
   square_moves(from, to)
   (square, next) = (high(from, from), high(to, to))
   (part, next_part) = (high(square, (1 << 52) / 24), high(next, (1 << 52) / 24))
   prove 65_536 * ((next_part - part).abs() - 1) <= (next - square).abs()
   product_moves(square, part, next, next_part, max_square, 1 << 41)
-  prove 1_000_000 * ((high(next, next_part) - high(square, part)).abs() - 2)
-    <= (next - square).abs()
-  unfold versine_of(from)
-  unfold versine_of(to)
 }
 
 proof fn cube_moves(from: Int, to: Int) {
@@ -70,16 +60,9 @@ proof fn cube_moves(from: Int, to: Int) {
 
   claim 0 <= change <= to - from + 2
 
-  series_are_small(from)
-  series_are_small(to)
   square_moves(from, to)
   (square, next) = (high(from, from), high(to, to))
   product_moves(from, square, to, next, max_offset, max_square)
-  product_grows(from, square, to, next)
-  product_grows(-to, next, -from, square)
-  mul_nonnegative(from.abs(), square)
-  mul_nonnegative(to.abs(), next)
-  prove from * square <= to * next
 }
 
 proof fn sine_moves(from: Int, to: Int) {
@@ -91,19 +74,13 @@ proof fn sine_moves(from: Int, to: Int) {
   claim 1_000_000_000_000 * (change - 2) <= 1_000_000_000_001 * (to - from)
 
   series_are_small(from)
-  series_are_small(to)
   square_moves(from, to)
   cube_moves(from, to)
   (square, next) = (high(from, from), high(to, to))
   (cube, next_cube) = (high(from, square), high(to, next))
   (factor, next_factor) = (cube_factor_of(square), cube_factor_of(next))
-  prove 2_000_000 * ((next_factor - factor).abs() - 2) <= to - from
   product_grows(next_cube - cube, next_factor, next_cube - cube, one)
   product_is_within(cube, next_factor - factor, max_cube, (next_factor - factor).abs())
-  spec taken = high(next_cube, next_factor) - high(cube, factor)
-  prove -(to - from) <= 1_000_000_000 * (taken + 2) and taken <= to - from + 2
-  unfold sine_of(from)
-  unfold sine_of(to)
 }
 
 // The change in `a * sine_of(offset) + b * versine_of(offset)`, where the offset grows by `turn`.
@@ -122,14 +99,8 @@ proof fn mixture_moves(a: Int, b: Int, sine_change: Int, versine_change: Int, tu
   claim if a >= root_half { change + 4 * one >= turn * (one / 10 * 7) }
 
   product_is_within(b, versine_change, b.abs(), versine_change.abs())
-  mul_monotonic(65_189 * (versine_change.abs() - 2), 100 * turn, b.abs())
-  mul_monotonic(999 * turn, 1_000 * (sine_change + 2), a)
-  mul_monotonic(1_000_000_000_000 * (sine_change - 2), 1_000_000_000_001 * turn, a)
   mul_monotonic(65_189 * a + 100 * b.abs(), 65_189 * (one + one / 10_000_000_000), turn)
-  product_grows(a, turn, one, turn)
   product_grows(b.abs(), turn, one, turn)
-  product_grows(one / 400, turn, a, turn)
-  product_grows(root_half, turn, a, turn)
 }
 
 proof fn smooth_within_cell(from: Angle, to: Angle) {
@@ -139,8 +110,6 @@ proof fn smooth_within_cell(from: Angle, to: Angle) {
   cell = cell_of(from)
   (sin, cos) = (half_sines[cell], half_sines[cells - cell])
   (offset, next) = (offset_of(rest_of(from)), offset_of(rest_of(to)))
-  prove -max_offset <= offset <= next <= max_offset
-  prove (((next - offset) << 54) - (to - from) * half_pi).abs() <= 1 << 54
   cell_is_sound(cell)
   sine_moves(offset, next)
   versine_moves(offset, next)
@@ -150,18 +119,12 @@ proof fn smooth_within_cell(from: Angle, to: Angle) {
   mixture_moves(sin, cos, sine_change, versine_change, next - offset)
 
   prove (((sin_at(to) - sin_at(from)) << 70) - (cos * sine_change - sin * versine_change)).abs()
-      <= 33 << 65 by {
-    unfold sin_at(from)
-    unfold sin_at(to)
-  }
+    <= 33 << 65
 
   prove (((cos_at(from) - cos_at(to)) << 70) - (sin * sine_change + cos * versine_change)).abs()
-      <= 33 << 65 by {
-    unfold cos_at(from)
-    unfold cos_at(to)
-  }
+    <= 33 << 65
 
-  prove sin * sine_change + cos * versine_change + 4 * one >= 0 by { cases cell == 0 }
+  prove sin * sine_change + cos * versine_change + 4 * one >= 0
 }
 
 // The first angle of the cell after this one.
@@ -260,12 +223,6 @@ proof fn haversine_squares_smaller_half(angle: Angle) {
   }
 
   if (angle - quarter_turn).abs() <= 16 { prove is_sharp(angle) }
-  prove if angle < quarter_turn { sin_at(angle) < cos_at(angle) and sin_at(angle) <= root_half }
-  prove if angle > quarter_turn {
-    cos_at(angle) <= sin_at(angle) and cos_at(angle) <= root_half
-  }
-
-  cases angle == quarter_turn
 }
 
 // Rounding can't make the haversine fall between two angles that are a few units apart.
@@ -282,6 +239,7 @@ pub proof fn haversine_rises(from: Angle, to: Angle) {
   } else if from >= quarter_turn {
     product_grows(after.cos, after.cos, before.cos, before.cos)
   } else {
+    // The haversine is at most a half before a quarter turn, and at least a half after it.
     product_grows(before.sin, before.sin, root_half, root_half)
     product_grows(after.cos, after.cos, root_half, root_half)
   }
