@@ -147,21 +147,16 @@ fn Equation.refine(self, mean: Angle, first_guess: Angle) -> Solution {
   claim if @miss(first_guess, mean) == 0 { result.anomaly == first_guess }
   claim result.steps <= max_steps
 
-  var low = 0, high = half_turn, guess = first_guess, steps = 1
-  loop {
+  var low = 0, high = half_turn, guess = first_guess
+  for steps in 1..max_steps + 1 {
     invariant 0 <= low <= guess <= high <= half_turn and low < high
     invariant @miss(low, mean) <= 0 <= @miss(high, mean)
-
-    // Only the first guess may be on the bracket's edge, so each later one shrinks it.
-    invariant steps == 1 or low < guess < high
 
     // Once the Newton steps run out, the halvings that are left are enough.
     invariant 1 <= steps <= max_steps
     invariant if steps > 1 + max_newton_steps {
       guess == low + (high - low) / 2 and 2 <= high - low <= 2 << (max_steps - steps)
     }
-
-    decreases (Int(steps == 1), high - low)
 
     halves = angle.halves(guess)
     miss = @mean_at(guess, halves.whole_sin()) - mean
@@ -177,8 +172,9 @@ fn Equation.refine(self, mean: Angle, first_guess: Angle) -> Solution {
     }
 
     guess = next_guess(low, high, proposal)
-    steps += 1
   }
+
+  never
 }
 
 // Returns none if the step is half a turn or more, which would leave any bracket.
