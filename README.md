@@ -46,25 +46,31 @@ The times are from bench/main.stet on a 2.1 GHz Xeon, and hardly depend on the e
 | `velocity_ticks` | At least 1, which is the default | `:velocity_ticks` |
 | The top speed that follows from these | At most 2^62 units per `velocity_ticks` | `:speed` |
 
+Rounding may also refuse a top speed that's within one part in 2^46 of its limit.
+
 ## Accuracy
 Answers are rounded to whole units, which costs up to half of one. With semi-major axis a, at distance r, the arithmetic adds at most:
 - a / 2^57 × √(a / r) to a coordinate or a distance. For Earth that's about a micrometer.
 - top speed / 2^56 × (a / r)^1.5 to each part of a velocity.
 
 ## How it works
-A time is reduced to its place in the period, and then to a binary angle with 63 bits to a turn. A table gives a first guess at the solution. Newton steps improve it inside a bracket that shrinks with every guess, and a step that would leave the bracket is replaced by halving. One step is usually enough. After eight, only halving is used, which fixes the limit on the work. Numbers have 62 bits after the point and products have 128 bits. There are no floats, even in making the tables.
+A time is reduced to its place in the period, and then to a binary angle with 63 bits to a turn. A table gives a first guess at the solution. Newton steps improve it inside a bracket that shrinks with every guess, and a step that would leave the bracket is replaced by halving. One step is usually enough. After eight, only halving is used, which fixes the limit on the work. Numbers have 62 bits after the point and products have 128 bits. The package has no floats, even in making the tables. Stet's own whole-number square root starts from one, but its answer is exact.
 
 ## What's proved
-These are about calls that return. Overflow is checked at run time and would panic, and it's only tested that it never happens.
+- No call panics or runs forever, whatever Ints it's given. So an orbit that was accepted has a position, a velocity and a distance at every date. `position_at`, `distance_at`, `state_at` and `next_crossing` never allocate.
 - Times that are a whole number of periods apart give exactly the same position, velocity and distance. An Orbit has no call that changes it, so earlier questions can't matter.
+- The way back is the exact mirror image of the way out, in position, velocity and distance. No tick is closer than `periapsis_time`, and `state_at` agrees with `position_at` and `distance_at`.
 - The solver tries at most 71 guesses, and never gives up. Its answer meets Kepler's equation to within 2^-62 of a turn, or else is next to where the equation changes sign. That's by the package's own sine, whose accuracy is only tested.
 - A proposed step is taken if it's strictly inside the bracket, and otherwise the midpoint is. That the proposals are good ones is only tested.
-- `position_at`, `distance_at`, `state_at` and `next_crossing` always end and never allocate, and the search for a crossing tries at most 59 ticks.
-- An element outside its range is refused, and an orbit with all of them in range can only be refused for its speed.
-- A reported crossing is later than `after`, and at most a period later. By `distance_at`, the body changes sides at exactly that tick, in the direction given. `EndOfTime` only happens within a period of the largest Int.
+- An element outside its range is refused, and the refusal names the first one in the table above. With all of them in range, an orbit is accepted if its top speed is at most 2^62 - 2^16, and refused as `:speed` if that's over 2^62 + 1. That's by the textbook's formula, with pi to 18 decimal places.
+- Even after rounding, the distance never falls on the way out.
+- `next_crossing` gives the first tick after `after` at which the body changes sides by `distance_at`, with the right direction, and that's at most a period later. It's none only if the body is on the same side at every date. It fails with `EndOfTime` only within a period of the largest Int, and only if no crossing is left before it. Its search tries at most 59 ticks.
+
+The rules are the claims in orbits.stet, crossing.stet, laws.stet, proved.stet and src/kepler.stet, and the reasons are in proofs/ and src/proofs/. The proofs don't follow how the two tables are made. The build checks each entry for what they need.
+
+To prove that your own function can't panic in this package, give it `claim never panics`. Stet refuses `must not panic` in a program that calls the package, since that line doesn't use a package's claims.
 
 ## What's only tested
-- The accuracy above, against a slow 90-bit model, on generated orbits and at the limits of every range.
-- That no earlier crossing is skipped, and that none means never. Short orbits are compared with waiting tick by tick, and long ones are checked around their crossings.
-- Where the limit on speed falls, and which reason a refusal gives.
+- The accuracy above, against a slow 90-bit model, on generated orbits and at the limits of every range. So the proofs don't show that the answers are close to the true ones.
+- The words of each failure's message.
 - That the bits are the same everywhere. Tests pin hashes of the answers, for the limits and for 3,000 orbits of every size, shape and period. test/targets.sh runs them as optimized native code, Wasm and JavaScript. No processor but x86-64 has been tried.

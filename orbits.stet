@@ -92,7 +92,7 @@ pub fn Orbit.new(elements: Elements) -> Orbit fails Unsupported {
     none => succeeds or fails :speed
   }
 
-  // Rounding blurs the limit on speed, by less than one part in 2^46.
+  // Rounding blurs the limit on speed, by at most one part in 2^46.
   claim if fails :speed { is_faster_than(elements, (1 << 62) - (1 << 16)) }
   claim if succeeds { not is_faster_than(elements, (1 << 62) + 1) }
   claim never panics
