@@ -68,7 +68,7 @@ A time is reduced to its place in the period, and then to a binary angle with 63
 
 The rules are the claims in orbits.stet, crossing.stet, laws.stet, proved.stet and src/kepler.stet, and the reasons are in proofs/ and src/proofs/. The proofs don't follow how the two tables are made. The build checks each entry for what they need.
 
-To prove that your own function can't panic in this package, give it `claim never panics`. Stet refuses `must not panic` in a program that calls the package, since that line doesn't use a package's claims.
+To prove that your own function can't panic in this package, give it `claim never panics`. Stet 55 refuses `must not panic` in a program that calls the package, and names the overflow checks whose proofs need the package's claims.
 
 ## What's only tested
 - The accuracy above, against a slow 90-bit model, on generated orbits and at the limits of every range. So the proofs don't show that the answers are close to the true ones.
