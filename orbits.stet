@@ -150,7 +150,10 @@ fn top_speed_of(elements: Elements, circular_speed: Fraction) -> i128? {
   divisor = i128(elements.period) * circular_speed
   if reach > divisor { return none }  // That's over six times the limit.
 
-  speed = reach.mul_div(two_pi, divisor, :half_up) else never
+  // Scaling by a ratio of at most 1 can't overflow.
+  speed = two_pi.mul_div(reach, divisor, :half_up) else never
+  proof scaling_keeps_order(speed, max_speed * one, divisor)
+  proof scaling_keeps_order(speed, max_speed * one + 1, divisor)
   if speed <= i128(max_speed) * one { speed } else { none }
 }
 
