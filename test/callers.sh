@@ -1,7 +1,7 @@
 #!/bin/sh
 # A program that adds the package proves its own claims by following the package's code and lemmas
 # again, and that can fail where the package's own proofs pass. So this proves each program in
-# test/callers/ in a project of its own.
+# tests/callers/ in a project of its own.
 set -eu
 
 package=$PWD
@@ -12,7 +12,7 @@ stet new "$scratch/game" tool empty >/dev/null
 cd "$scratch/game"
 stet add "$package" studio/orbits >/dev/null
 
-for caller in "$package"/test/callers/*.stet; do
+for caller in "$package"/tests/callers/*.stet; do
   echo "${caller##*/}, as src/main.stet:"
   sed 's|^import orbits|import studio/orbits|' "$caller" >src/main.stet
   stet prove
