@@ -72,7 +72,7 @@ pub fn Orbit.next_crossing(self, distance: Int, after: Int) -> Crossing? fails E
   Crossing { time, direction }
 }
 
-spec fn Orbit.is_on_same_side(self, distance: Int, time: Int, other: Int) -> Bool {
+spec fn Orbit.is_on_same_side(self, distance: Int, time: Time, other: Time) -> Bool {
   (@distance_at(time) <= distance) == (@distance_at(other) <= distance)
 }
 

@@ -2,9 +2,13 @@
 
 part of orbits
 
+// Any time that a call can be given. A lemma's Ints have no limits, so without this type a caller's
+// proof wouldn't know that a lemma can pass its time on to the package's code.
+type Time = Int where Int.min_value() <= it <= Int.max_value()
+
 // The way back is the exact mirror image of the way out. These two times are equally far from a
 // periapsis, or from the farthest point, on either side of it.
-pub proof fn way_back_mirrors_way_out(orbit: Orbit, time: Int, other: Int, revolutions: Int) {
+pub proof fn way_back_mirrors_way_out(orbit: Orbit, time: Time, other: Time, revolutions: Int) {
   spec out = orbit.state_at(time)
   spec back = orbit.state_at(other)
 
@@ -27,13 +31,13 @@ pub proof fn way_back_mirrors_way_out(orbit: Orbit, time: Int, other: Int, revol
 }
 
 // What's proved of a state therefore holds for the separate calls too.
-pub proof fn calls_agree(orbit: Orbit, time: Int) {
+pub proof fn calls_agree(orbit: Orbit, time: Time) {
   claim orbit.state_at(time).position == orbit.position_at(time)
   claim orbit.state_at(time).distance == orbit.distance_at(time)
 }
 
 // The closest point falls on a tick, so no close pass is missed.
-pub proof fn periapsis_is_closest(orbit: Orbit, time: Int) {
+pub proof fn periapsis_is_closest(orbit: Orbit, time: Time) {
   claim 0 <= orbit.distance_at(orbit.elements.periapsis_time) <= orbit.distance_at(time)
 
   distance_is_between_ends(orbit, time)

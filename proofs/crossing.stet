@@ -4,7 +4,7 @@
 part of orbits
 
 // The phase counts ticks, and starts again at each periapsis.
-proof fn phase_advances(orbit: Orbit, time: Int, later: Int) {
+proof fn phase_advances(orbit: Orbit, time: Time, later: Time) {
   spec period = orbit.elements.period
   spec unwrapped = orbit.phase_at(time) + later - time
 
@@ -48,11 +48,11 @@ proof fn distance_never_falls(orbit: Orbit, phase: Int, later: Int) {
 }
 
 // The phase on the way out at which the body is as far away as it is at this time.
-spec fn Orbit.outward_phase(self, time: Int) -> Int {
+spec fn Orbit.outward_phase(self, time: Time) -> Int {
   min(@phase_at(time), @elements.period - @phase_at(time))
 }
 
-proof fn distance_is_between_ends(orbit: Orbit, time: Int) {
+proof fn distance_is_between_ends(orbit: Orbit, time: Time) {
   spec last = orbit.elements.period / 2
 
   claim orbit.distance_in_phase(0) <= orbit.distance_at(time) <= orbit.distance_in_phase(last)
@@ -67,7 +67,7 @@ spec fn Orbit.leaves_at(self, distance: Int, phase: Int) -> Bool {
     and @distance_in_phase(phase - 1) <= distance < @distance_in_phase(phase)
 }
 
-proof fn side_follows_phase(orbit: Orbit, distance: Int, leaves: Int, time: Int) {
+proof fn side_follows_phase(orbit: Orbit, distance: Int, leaves: Int, time: Time) {
   require orbit.leaves_at(distance, leaves)
   claim (orbit.distance_at(time) > distance)
     == (leaves <= orbit.phase_at(time) <= orbit.elements.period - leaves)
@@ -82,7 +82,7 @@ proof fn side_follows_phase(orbit: Orbit, distance: Int, leaves: Int, time: Int)
 }
 
 // Nothing changes during a wait that doesn't pass the phase of leaving or of returning.
-proof fn stays_on_its_side(orbit: Orbit, distance: Int, leaves: Int, after: Int, wait: Int) {
+proof fn stays_on_its_side(orbit: Orbit, distance: Int, leaves: Int, after: Time, wait: Int) {
   spec period = orbit.elements.period
   spec now = orbit.phase_at(after)
 
