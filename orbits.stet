@@ -11,7 +11,7 @@ must not panic
 must terminate
 must be proved
 
-part crossing, laws, proofs/crossing, proofs/speed
+part crossing, laws, proofs/crossing, proofs/phase, proofs/speed
 
 import ./src/angle { Angle, Halves }
 import ./src/fixed { Fixed, Fraction, one }
@@ -82,6 +82,7 @@ pub type Orbit {
     and 1 <= elements.semi_major_axis <= max_semi_major_axis
     and 0 <= top_speed <= i128(max_speed) * one
   claim @first_periapsis == @elements.periapsis_time.floor_mod(@elements.period)
+  claim @equation.eccentricity == @elements.eccentricity * one / 1_000_000_000
   claim @angle_per_tick == (1 << 126) / @elements.period
   claim @circular_speed * @circular_speed <= (one - @equation.eccentricity) * one
 
@@ -222,6 +223,11 @@ fn Orbit.place(self, phase: Int) -> Place {
 fn Orbit.mean_anomaly(self, phase: Int) -> Angle {
   proved require 0 <= 2 * phase <= @elements.period
   claim if 2 * phase == @elements.period { result == angle.half_turn }
+
+  // It's within one unit of phase / period of a turn.
+  claim (result * @elements.period - (phase << 63)).abs() <= @elements.period by {
+    angle_is_true(phase, @elements.period, @angle_per_tick, result)
+  }
 
   proof mul_monotonic(2 * phase, @elements.period, @angle_per_tick)
   Int((@angle_per_tick * phase + one) >> 63)
