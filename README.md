@@ -46,7 +46,7 @@ The times are from bench/main.stet on a 2.1 GHz Xeon, and hardly depend on the e
 | `velocity_ticks` | At least 1, which is the default | `:velocity_ticks` |
 | The top speed that follows from these | At most 2^62 units per `velocity_ticks` | `:speed` |
 
-Rounding may also refuse a top speed that's within one part in 2^46 of its limit.
+Rounding may also refuse a top speed that's within one part in 2^46 of its limit, or accept one that's up to a unit over.
 
 ## Accuracy
 Answers are rounded to whole units, which costs up to half of one. With semi-major axis a, at distance r, the arithmetic adds at most:
@@ -60,17 +60,17 @@ A time is reduced to its place in the period, and then to a binary angle with 63
 - No call panics or runs forever, whatever Ints it's given. So an orbit that was accepted has a position, a velocity and a distance at every date. `position_at`, `distance_at`, `state_at` and `next_crossing` never allocate.
 - Times that are a whole number of periods apart give exactly the same position, velocity and distance. An Orbit has no call that changes it, so earlier questions can't matter.
 - The way back is the exact mirror image of the way out, in position, velocity and distance. No tick is closer than `periapsis_time`, and `state_at` agrees with `position_at` and `distance_at`.
-- The solver tries at most 71 guesses, and never gives up. Its answer meets Kepler's equation to within 2^-62 of a turn, or else is next to where the equation changes sign. That's by the package's own sine, whose accuracy is only tested.
-- A proposed step is taken if it's strictly inside the bracket, and otherwise the midpoint is. That the proposals are good ones is only tested.
+- The solver is given the orbit's eccentricity and the time's angle, each right to within its last bit. It tries at most 71 guesses, and never gives up. Its answer meets Kepler's equation to within 2^-62 of a turn, or else is next to where the equation changes sign. That's by the package's own sine, whose accuracy is only tested.
+- No guess leaves the bracket, and a proposed step that would is replaced by the midpoint. That Newton's steps are proposed, and are good ones, is only tested.
 - An element outside its range is refused, and the refusal names the first one in the table above. With all of them in range, an orbit is accepted if its top speed is at most 2^62 - 2^16, and refused as `:speed` if that's over 2^62 + 1. That's by the textbook's formula, with pi to 18 decimal places.
 - Even after rounding, the distance never falls on the way out.
 - `next_crossing` gives the first tick after `after` at which the body changes sides by `distance_at`, with the right direction, and that's at most a period later. It's none only if the body is on the same side at every date. It fails with `EndOfTime` only within a period of the largest Int, and only if no crossing is left before it. Its search tries at most 59 ticks.
 
 The rules are the claims in orbits.stet, crossing.stet, laws.stet, proved.stet and src/kepler.stet, and the reasons are in proofs/ and src/proofs/. The proofs don't follow how the two tables are made. The build checks each entry for what they need.
 
-To prove that your own function can't panic in this package, give it `claim never panics`. Stet 55 refuses `must not panic` in a program that calls the package, and names the overflow checks whose proofs need the package's claims.
+To prove that your own function can't panic in this package, give it `claim never panics`. Stet 55 refuses `must not panic` in a program that calls the package, and names the overflow checks whose proofs need the package's claims. It accepts `must only panic explicitly`. Your own claims can also rest on the laws in laws.stet, and on the claims of `next_crossing`. tests/callers/ has examples, which test/callers.sh proves in a separate project.
 
 ## What's only tested
-- The accuracy above, against a slow 90-bit model, on generated orbits and at the limits of every range. So the proofs don't show that the answers are close to the true ones.
+- The accuracy above, against a slow 90-bit model, on generated orbits and at the limits of every range. That includes the formulas that turn the solver's answer into a position, a velocity and a distance, and that the body goes counterclockwise. So the proofs don't show that the answers are close to the true ones.
 - The words of each failure's message.
 - That the bits are the same everywhere. Tests pin hashes of the answers, for the limits and for 3,000 orbits of every size, shape and period. test/targets.sh runs them as optimized native code, Wasm and JavaScript. No processor but x86-64 has been tried.
