@@ -1,0 +1,56 @@
+// How an orbit's plane lies in space.
+
+must not panic
+
+import ./angle
+import ./fixed { Fixed, one }
+
+// Angles are given in billionths of a degree.
+pub const degree = 1_000_000_000
+const right_angle = 90 * degree
+
+// A Fixed from -1 to 1, with room for rounding.
+type Cosine = Int where -one / 8 * 9 <= it <= one / 8 * 9
+
+// The shadow that a unit vector casts on a plane.
+pub type Axis { x: Cosine, y: Cosine }
+
+// The three axes of space, as seen in an orbit's plane.
+pub data Orientation { x: Axis, y: Axis, z: Axis }
+
+// The orbit is turned about z by the argument, about x by the inclination, and about z by the node.
+// So each axis is taken back through those turns, starting with the last.
+pub fn Orientation.new(inclination: Int, node: Int, argument: Int) -> Orientation {
+  (tilt, swing, spin) = (axis_at(inclination), axis_at(node), axis_at(argument))
+  Orientation {
+    x: Axis { x: swing.x, y: -swing.y }.foreshortened(tilt).turned_back(spin),
+    y: Axis { x: swing.y, y: swing.x }.foreshortened(tilt).turned_back(spin),
+    z: Axis { x: 0, y: tilt.y }.turned_back(spin),
+  }
+}
+
+// How far a point of the plane lies along this axis, with 62 bits after the point.
+pub fn Axis.coordinate(self, x: Fixed, y: Fixed) -> i128 {
+  (i128(@x) * x + i128(@y) * y + one / 2) >> fixed.fraction_bits
+}
+
+// An angle's cosine and sine, which are exact at every right angle.
+fn axis_at(billionths: Int) -> Axis {
+  in_turn = billionths.floor_mod(4 * right_angle)
+
+  // A share of a right angle is half of the same share of a half turn.
+  halves = angle.halves(fixed.div(in_turn % right_angle, right_angle))
+  match in_turn / right_angle {
+    0 => Axis { x: halves.cos, y: halves.sin }
+    1 => Axis { x: -halves.sin, y: halves.cos }
+    2 => Axis { x: -halves.cos, y: -halves.sin }
+    else => Axis { x: halves.sin, y: -halves.cos }
+  }
+}
+
+// The shadow on a plane that's tilted about x.
+fn Axis.foreshortened(self, tilt: Axis) -> Axis { Axis { x: @x, y: Int(tilt.coordinate(@y, 0)) } }
+
+fn Axis.turned_back(self, turn: Axis) -> Axis {
+  Axis { x: Int(turn.coordinate(@x, @y)), y: Int(turn.coordinate(@y, -@x)) }
+}
