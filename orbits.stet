@@ -11,11 +11,12 @@ must not panic
 must terminate
 must be proved
 
-part crossing, laws, proofs/crossing, proofs/phase, proofs/speed
+part crossing, laws, systems, proofs/crossing, proofs/phase, proofs/speed
 
 import ./src/angle { Angle, Halves }
 import ./src/fixed { Fixed, Fraction, one }
 import ./src/kepler { Equation }
+import ./src/orientation { Orientation }
 
 // The eccentricity 1, in the billionths that Elements uses.
 pub const eccentricity_scale = 1_000_000_000

@@ -1,6 +1,6 @@
 // Orbits for the tests to try.
 import math { tau }
-import orbits { Elements }
+import orbits { Angles, Elements, Orbit, degree }
 
 // In meters and milliseconds.
 pub const earth = Elements {
@@ -17,6 +17,23 @@ pub const halley = Elements {
   periapsis_time: 508_291_200_000,
   velocity_ticks: 1_000,
 }
+
+pub fn circle(semi_major_axis: Int, period: Int) -> Orbit {
+  Orbit(Elements { semi_major_axis, eccentricity: 0, period })
+}
+
+pub fn small_circle() -> Orbit { circle(1_000, 40) }
+
+pub fn degrees(inclination: Int, node: Int, argument: Int) -> Angles {
+  Angles {
+    inclination: inclination * degree,
+    ascending_node: node * degree,
+    periapsis_argument: argument * degree,
+  }
+}
+
+// The largest and most stretched orbit that a system accepts.
+pub const widest = Elements { semi_major_axis: 1 << 60, eccentricity: 999_999_999, period: 1 << 56 }
 
 // A number of up to 62 bits, drawn so that every width is as likely as any other.
 pub data Wide { bits: u64, shift: u8 }

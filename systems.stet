@@ -1,0 +1,108 @@
+// A star with its planets and their moons, each on an orbit that's turned in space.
+
+part of orbits
+
+// The number of the body that every system begins with.
+pub const star = 0
+
+// One degree, in the billionths that Angles uses.
+pub const degree = orientation.degree
+
+// How many levels below the star a body may be. A planet is at level 1.
+pub const max_levels = 8
+
+// The most that a body's semi-major axis and its ancestors' may add up to. Two bodies can be four
+// times this far apart, and that has to fit in an Int.
+pub const max_total_size = 1 << 60
+
+// The most that a body's top speed and its ancestors' may add up to.
+pub const max_total_speed = 1 << 60
+
+// How a flat orbit is turned, in billionths of a degree: about z by `periapsis_argument`, then
+// about x by `inclination`, and then about z by `ascending_node`. All bodies share the same axes.
+pub data Angles { inclination: Int = 0, ascending_node: Int = 0, periapsis_argument: Int = 0 }
+
+// What a caller said about a body when it was added.
+pub data Body { parent: Int, orbit: Orbit, angles: Angles }
+
+// Why a body wasn't added.
+pub type Refused = parent | depth | velocity_ticks | size | speed
+
+Refused is Shown {
+  fn text(self) -> Text {
+    match self {
+      :parent => "a body's parent must already be in the system"
+      :depth => "a body must be at most 8 levels below the star"
+      :velocity_ticks => "a body's velocity_ticks must be the same as body 1's"
+      :size => "a body's semi-major axis and its ancestors' must add up to at most 2^60"
+      :speed => "a body's top speed and its ancestors' must add up to at most 2^60"
+    }
+  }
+}
+
+pub data NoSuchBody { number: Int }
+
+NoSuchBody is Shown {
+  fn text(self) -> Text { "the system has no body {@number}" }
+}
+
+// Sums over a body and its ancestors. The speed has 62 bits after the point.
+data Totals { levels: Int = 0, size: Int = 0, speed: i128 = 0 }
+
+data Satellite { body: Body, orientation: Orientation, totals: Totals }
+
+// The star has no entry, so body n is at index n - 1.
+pub type System { satellites: List<Satellite> }
+
+// A system that has only its star.
+pub fn System.new() -> System { System { satellites: [] } }
+
+// How many bodies there are, including the star.
+pub fn System.count(self) -> Int { @satellites.size + 1 }
+
+// What an added body was given, or none for the star.
+pub fn System.body(self, number: Int) -> Body? fails NoSuchBody {
+  if not @has(number) { fail NoSuchBody { number } }
+  if number == star { none } else { @satellites[number - 1].body }
+}
+
+// Adds a body that goes round `parent`, and returns its number.
+pub fn System.add(edit self, parent: Int, orbit: Orbit, angles: Angles = Angles {}) -> Int
+    fails Refused {
+  if not @has(parent) { fail :parent }
+
+  totals = @totals_of(parent).plus(orbit)
+  if totals.levels > max_levels { fail :depth }
+  if not @shares_velocity_ticks(orbit) { fail :velocity_ticks }
+  if totals.size > max_total_size { fail :size }
+  if totals.speed > i128(max_total_speed) * one { fail :speed }
+
+  @satellites.push(Satellite {
+    body: Body { parent, orbit, angles },
+    orientation: Orientation(angles.inclination, angles.ascending_node, angles.periapsis_argument),
+    totals,
+  })
+
+  @satellites.size
+}
+
+fn System.has(self, number: Int) -> Bool { 0 <= number < @count() }
+
+fn System.shares_velocity_ticks(self, orbit: Orbit) -> Bool {
+  first = @satellites.first() else return true
+  orbit.elements.velocity_ticks == first.body.orbit.elements.velocity_ticks
+}
+
+fn System.totals_of(self, number: Int) -> Totals {
+  proved require @has(number)
+
+  if number == star { Totals {} } else { @satellites[number - 1].totals }
+}
+
+fn Totals.plus(self, orbit: Orbit) -> Totals {
+  Totals {
+    levels: @levels + 1,
+    size: @size + orbit.elements.semi_major_axis,
+    speed: @speed + orbit.top_speed,
+  }
+}
