@@ -11,7 +11,7 @@ must not panic
 must terminate
 must be proved
 
-part crossing, laws, systems, proofs/crossing, proofs/phase, proofs/speed
+part crossing, laws, space, systems, proofs/crossing, proofs/phase, proofs/speed
 
 import ./src/angle { Angle, Halves }
 import ./src/fixed { Fixed, Fraction, one }
@@ -234,23 +234,32 @@ fn Orbit.mean_anomaly(self, phase: Int) -> Angle {
   Int((@angle_per_tick * phase + one) >> 63)
 }
 
-// x = a (cos E - e), and y = b sin E.
 fn Orbit.position_of(self, place: Place) -> Vector {
-  cos = place.halves.whole_cos()
-  x = fixed.mul(cos - @equation.eccentricity, @elements.semi_major_axis)
-  y = fixed.mul(fixed.mul(place.halves.whole_sin(), @aspect), @elements.semi_major_axis)
+  (along, across) = @position_shares(place.halves)
+  x = fixed.mul(along, @elements.semi_major_axis)
+  y = fixed.mul(across, @elements.semi_major_axis)
   Vector { x, y: if place.is_returning { -y } else { y } }
 }
 
-// As fractions of the top speed, x moves at -circular_speed sin E / (1 - e cos E), and y moves at
-// (1 - e) cos E / (1 - e cos E).
+// On the way out, x = a (cos E - e), and y = b sin E. These are fractions of a.
+inline fn Orbit.position_shares(self, halves: Halves) -> (Fixed, Fixed) {
+  (halves.whole_cos() - @equation.eccentricity, fixed.mul(halves.whole_sin(), @aspect))
+}
+
 fn Orbit.velocity_of(self, place: Place) -> Vector {
-  slope = @equation.slope(place.halves.haversine())
-  proof leftward_share_fits(self, place.halves)
-  leftward = fixed.mul_div(place.halves.whole_sin(), @circular_speed, slope)
-  upward = fixed.mul_div(place.halves.whole_cos(), one - @equation.eccentricity, slope)
+  (leftward, upward) = @velocity_shares(place.halves)
   x = fixed.mul_wide(@top_speed, leftward)
   Vector { x: if place.is_returning { x } else { -x }, y: fixed.mul_wide(@top_speed, upward) }
+}
+
+// On the way out, as fractions of the top speed, x falls at circular_speed sin E / (1 - e cos E),
+// and y rises at (1 - e) cos E / (1 - e cos E).
+inline fn Orbit.velocity_shares(self, halves: Halves) -> (Fixed, Fixed) {
+  slope = @equation.slope(halves.haversine())
+  proof leftward_share_fits(self, halves)
+  leftward = fixed.mul_div(halves.whole_sin(), @circular_speed, slope)
+  upward = fixed.mul_div(halves.whole_cos(), one - @equation.eccentricity, slope)
+  (leftward, upward)
 }
 
 // r = a (1 - e cos E).

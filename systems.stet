@@ -86,6 +86,46 @@ pub fn System.add(edit self, parent: Int, orbit: Orbit, angles: Angles = Angles 
   @satellites.size
 }
 
+// A body's position, velocity and distance at a time, as seen from another.
+pub fn System.state_at(self, body: Int, time: Int, from: Int = star) -> State3 fails NoSuchBody {
+  Motion { position, velocity } = @motion_at(body, time, from)
+  State3 { position, velocity, distance: position.length() }
+}
+
+// Where a body is at a time, as seen from another.
+pub fn System.position_at(self, body: Int, time: Int, from: Int = star) -> Vector3
+    fails NoSuchBody {
+  @motion_at(body, time, from).position
+}
+
+// The length of that position, rounded to the nearest unit.
+pub fn System.distance_at(self, body: Int, time: Int, from: Int = star) -> Int fails NoSuchBody {
+  @position_at(body, time, from).length()
+}
+
+// Climbs from both bodies until they meet, since the orbits above that would cancel. A parent has a
+// lower number than its moons, so the higher number is never an ancestor of the other.
+fn System.motion_at(self, body: Int, time: Int, from: Int) -> Motion fails NoSuchBody {
+  if not @has(body) { fail NoSuchBody { number: body } }
+  if not @has(from) { fail NoSuchBody { number: from } }
+
+  var motion = at_rest, target = body, observer = from
+  while target != observer {
+    if target > observer {
+      motion = motion.plus(@satellites[target - 1].motion_at(time))
+      target = @satellites[target - 1].body.parent
+    } else {
+      motion = motion.minus(@satellites[observer - 1].motion_at(time))
+      observer = @satellites[observer - 1].body.parent
+    }
+  }
+
+  motion
+}
+
+// As seen from its parent.
+fn Satellite.motion_at(self, time: Int) -> Motion { @body.orbit.turned_at(time, @orientation) }
+
 fn System.has(self, number: Int) -> Bool { 0 <= number < @count() }
 
 fn System.shares_velocity_ticks(self, orbit: Orbit) -> Bool {

@@ -32,6 +32,23 @@ pub fn mul_wide(wide: i128, factor: Fixed) -> Int {
   round(i128(whole) * factor + mul(factor, Int(u64.wrap(wide) % one)))
 }
 
+// The same as mul_wide, for a quarter of its range of numbers and a factor from -5 to 5.
+pub fn mul_long(wide: i128, factor: i128) -> Int {
+  require 0 <= wide <= i128(one / 4) * one, -i128(one) * 5 <= factor <= i128(one) * 5
+
+  whole = Int(wide >> fraction_bits)
+  fraction = Int(u64.wrap(wide) % one)
+  round(factor * whole + ((factor * fraction + one / 2) >> fraction_bits))
+}
+
+// The same, but ties go away from zero.
+pub fn mul_long_symmetric(wide: i128, factor: i128) -> Int {
+  require 0 <= wide <= i128(one / 4) * one, -i128(one) * 5 <= factor <= i128(one) * 5
+
+  magnitude = mul_long(wide, factor.abs())
+  if factor < 0 { -magnitude } else { magnitude }
+}
+
 // Joining the two words by hand is faster than narrowing an i128, which tests its sign.
 inline fn round(product: i128) -> Int {
   claim result == (product + one / 2).floor_div(one)
@@ -78,9 +95,18 @@ pub fn sqrt_of_ratio(numerator: Int, denominator: Int) -> Fraction {
   wide_sqrt(square)
 }
 
+// The whole number that's nearest to a square root. There are no ties.
+pub fn nearest_sqrt(square: i128) -> Int {
+  require 0 <= square <= i128(Int.max_value()) * Int.max_value()
+
+  root = wide_sqrt(square)
+  if square - i128(root) * root > root { root + 1 } else { root }
+}
+
 fn wide_sqrt(square: i128) -> Int {
-  require 0 <= square <= i128(one) * one
-  claim 0 <= result <= one and result * result <= square < (result + 1) * (result + 1)
+  require 0 <= square < i128(1) << 126
+  claim 0 <= result and result * result <= square < (result + 1) * (result + 1)
+  claim if square <= one * one { result <= one }
 
   high = u64(square >> 64)
   if high == 0 { return Int(u64(square).isqrt()) }

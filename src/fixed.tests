@@ -14,6 +14,19 @@ test "a wide number's fraction counts before it's rounded" {
   expect mul_wide(i128(one) * one, -one) == -one
 }
 
+test "mul_long agrees with mul_wide" (whole: Fraction, fraction: Fraction, factor: Fraction) {
+  wide = min(i128(whole / 4) * one + fraction, i128(one / 4) * one)
+  sign = each(1, -1)
+  expect mul_long(wide, sign * factor) == mul_wide(wide, sign * factor)
+  expect mul_long_symmetric(wide, sign * factor) == sign * mul_wide(wide, factor)
+}
+
+test "a long factor may be too large for a Fixed" {
+  minus_four_and_a_half = i128(one / 2) * -9
+  expect mul_long(one, minus_four_and_a_half) == -4
+  expect mul_long_symmetric(one, minus_four_and_a_half) == -5
+}
+
 test div {
   1, 3  => 1_537_228_672_809_129_301
   -1, 3 => -1_537_228_672_809_129_301
@@ -38,6 +51,16 @@ test "a root agrees with big integers" (a: Fraction, b: Fraction) {
   scaled = Integer.from_int(numerator).shl(2 * fraction_bits)
   square = scaled.div_rounded(Integer.from_int(denominator), :floor) else panic("it isn't zero")
   expect square.magnitude.sqrt().to_u64() == u64(sqrt_of_ratio(numerator, denominator))
+}
+
+test "the nearest root changes halfway between two roots, at every width" {
+  for shift in 0..=62 {
+    root = Int.max_value() >> shift
+    square = i128(root) * root
+    expect nearest_sqrt(square) == root
+    expect nearest_sqrt(square - root + 1) == root
+    expect nearest_sqrt(square - root) == root - 1
+  }
 }
 
 test "roots of every width are exact on both sides of a square" {
