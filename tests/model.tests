@@ -1,7 +1,7 @@
 // A slow and plain orbit to compare the package with. It follows the textbook, in radians, with 90
 // bits after the point. It has no table, no Newton steps and no symmetry, and calls none of the
 // package's code.
-import orbits { Elements }
+import orbits { Angles, Elements }
 
 pub const unit = i128(1) << 90
 pub const pi: i128 = 0xc90_fdaa_2216_8c23_4c4c_6629
@@ -30,6 +30,20 @@ pub fn truth_at(elements: Elements, time: Int) -> Truth {
     velocity_x: -ratio(sin(low), unit, distance),
     velocity_y: ratio(aspect, cos, distance),
   }
+}
+
+// Turns a point about z by the argument, then about x by the inclination, then about z by the node.
+pub fn turned(x: i128, y: i128, angles: Angles) -> [i128; 3] {
+  (spun_x, spun_y) = turned_in_plane(x, y, angles.periapsis_argument)
+  (tilted_y, z) = turned_in_plane(spun_y, 0, angles.inclination)
+  (swung_x, swung_y) = turned_in_plane(spun_x, tilted_y, angles.ascending_node)
+  [swung_x, swung_y, z]
+}
+
+fn turned_in_plane(a: i128, b: i128, billionths: Int) -> (i128, i128) {
+  radians = ratio(pi, billionths % 360_000_000_000, 180_000_000_000)
+  (sine, cosine) = (sin(radians), sin(radians + pi / 2))
+  (times(a, cosine) - times(b, sine), times(a, sine) + times(b, cosine))
 }
 
 pub fn ratio(a: i128, b: i128, c: i128) -> i128 {

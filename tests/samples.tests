@@ -1,6 +1,6 @@
 // Orbits for the tests to try.
 import math { tau }
-import orbits { Angles, Elements, Orbit, degree }
+import orbits { Angles, Elements, Orbit, System, degree, star }
 
 // In meters and milliseconds.
 pub const earth = Elements {
@@ -68,9 +68,9 @@ pub fn AnyOrbit.elements(self) -> Elements {
 
 // If an orbit is too fast to be supported, halves its velocity_ticks, and then its size, until it
 // is.
-pub fn slowed(take elements: Elements) -> Elements {
+pub fn slowed(take elements: Elements, limit: Int = 1 << 62) -> Elements {
   var slower = elements
-  while top_speed(slower) > 0.999 * F64(1 << 62) {
+  while top_speed(slower) > 0.999 * F64(limit) {
     if slower.velocity_ticks > 1 { slower.velocity_ticks /= 2 } else { slower.semi_major_axis /= 2 }
   }
 
@@ -100,4 +100,40 @@ pub fn corners() -> List<Elements> {
   }
 
   all
+}
+
+// Any Int as an angle. Half of them are moved to within a billionth of a degree of a right angle.
+pub data AnyAngle { bits: u64, is_near_right: Bool }
+
+fn AnyAngle.billionths(self) -> Int {
+  scrambled = Int.wrap(@bits *% 0x9e37_79b9_7f4a_7c15)
+  if @is_near_right { scrambled % 8 * 90 * degree + scrambled.floor_mod(3) - 1 } else { scrambled }
+}
+
+// Any body that a system accepts as a planet.
+pub data AnyBody { orbit: AnyOrbit, is_large: Bool, turns: [AnyAngle; 3] }
+
+pub fn AnyBody.elements(self) -> Elements {
+  elements = @orbit.elements()
+
+  // The last bits of the arithmetic only show in the answers of a large orbit.
+  as_planet(if @is_large { Elements { ..elements, semi_major_axis: 1 << 60 } } else { elements })
+}
+
+pub fn AnyBody.angles(self) -> Angles {
+  Angles {
+    inclination: @turns[0].billionths(),
+    ascending_node: @turns[1].billionths(),
+    periapsis_argument: @turns[2].billionths(),
+  }
+}
+
+pub fn as_planet(elements: Elements) -> Elements {
+  slowed(Elements { ..elements, semi_major_axis: min(elements.semi_major_axis, 1 << 60) }, 1 << 60)
+}
+
+pub fn with_planet(elements: Elements, angles: Angles) -> System {
+  var system = System()
+  _ = system.add(star, Orbit(elements), angles)
+  system
 }
