@@ -8,7 +8,7 @@ for target in --optimized --wasm --js; do
 
   # A test that a target leaves out doesn't fail, so count them.
   case $report in
-    *"ok: 2 tests,"* | *" 2 tests passed"*) ;;
-    *) echo "$target didn't run both tests: $report"; exit 1 ;;
+    *"ok: 3 tests,"* | *" 3 tests passed"*) ;;
+    *) echo "$target didn't run all three tests: $report"; exit 1 ;;
   esac
 done

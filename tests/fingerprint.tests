@@ -1,7 +1,7 @@
 // Saved games and multiplayer peers rely on the exact bits, which a change could alter while
 // staying within the model's bounds. If this fails, the new version can't be mixed with the old
 // one. test/targets.sh runs these on the other targets too.
-import orbits { Elements, Orbit }
+import orbits { Angles, Elements, Orbit, System }
 import random { Rng }
 import ./samples { corners, earth, halley }
 
@@ -92,4 +92,47 @@ test "orbits of every size, shape and period give the same bits as ever" {
 
   expect refused == 357
   expect hash.hex(16) == "2dbb10facc5a2ac9"
+}
+
+// Some of these are too deep, too large or too fast.
+fn draw_system(edit rng: Rng) -> System {
+  var system = System()
+  for index in 0..30 {
+    drawn = draw_elements(edit rng)
+    semi_major_axis = if index % 2 == 0 { drawn.semi_major_axis } else { 1 + rng.below(1 << 59) }
+    orbit = Orbit(Elements { ..drawn, semi_major_axis, velocity_ticks: 1 }) catch :speed {
+      continue
+    }
+
+    angles = Angles {
+      inclination: draw_time(edit rng),
+      ascending_node: draw_time(edit rng),
+      periapsis_argument: draw_time(edit rng),
+    }
+
+    parent = system.count() - 1 - rng.below(min(system.count(), 3))
+    _ = system.add(parent, orbit, angles) catch _ { continue }
+  }
+
+  system
+}
+
+test "systems give the same bits as ever" {
+  var rng = random.new(2027), hash: u64 = 0, bodies = 0
+  for _ in 0..100 {
+    system = draw_system(edit rng)
+    bodies += system.count()
+    for body in 0..system.count() {
+      time = draw_time(edit rng)
+      state = system.state_at(body, time, from: rng.below(system.count()))
+      for vector in [state.position, state.velocity] {
+        hash = mix(mix(mix(hash, vector.x), vector.y), vector.z)
+      }
+
+      hash = mix(hash, state.distance)
+    }
+  }
+
+  expect bodies == 1_861
+  expect hash.hex(16) == "4c0e3d9e11fa9c64"
 }
