@@ -1,5 +1,5 @@
 // Times each call on orbits from a circle to the most stretched, at dates from all over an Int.
-import orbits { Elements, Orbit }
+import orbits { Angles, Elements, Orbit, System, star }
 import random
 import extra/timing
 
@@ -24,4 +24,27 @@ fn main() {
 
     Console.print("eccentricity {eccentricity}\n{report.text()}")
   }
+
+  for chains in [2, 100_000] { time_system(chains, times) }
+}
+
+// Each chain has eight levels, so bodies 8 and 16 have the most orbits between them that any can.
+fn time_system(chains: Int, times: [Int]) {
+  orbit = Orbit(Elements { semi_major_axis: 1 << 42, eccentricity: 16_708_600, period: 1 << 41 })
+  angles = Angles { inclination: 1 << 33, ascending_node: 1 << 36, periapsis_argument: 1 << 38 }
+  var system = System()
+  for _ in 0..chains {
+    var parent = star
+    for _ in 0..8 { parent = system.add(parent, orbit, angles) }
+  }
+
+  dates = timing.inputs(times)
+  report = timing.run((edit bench) => {
+    bench.time("position_at, 1 orbit", dates, time => system.position_at(8, time, from: 7))
+    bench.time("distance_at, 1 orbit", dates, time => system.distance_at(8, time, from: 7))
+    bench.time("state_at, 1 orbit", dates, time => system.state_at(8, time, from: 7))
+    bench.time("state_at, 16 orbits", dates, time => system.state_at(8, time, from: 16))
+  })
+
+  Console.print("a system of {system.count()} bodies\n{report.text()}")
 }
