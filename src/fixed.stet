@@ -35,6 +35,7 @@ pub fn mul_wide(wide: i128, factor: Fixed) -> Int {
 // The same as mul_wide, for a quarter of its range of numbers and a factor from -5 to 5.
 pub fn mul_long(wide: i128, factor: i128) -> Int {
   require 0 <= wide <= i128(one / 4) * one, -i128(one) * 5 <= factor <= i128(one) * 5
+  claim result == long_product(wide, factor)
 
   whole = Int(wide >> fraction_bits)
   fraction = Int(u64.wrap(wide) % one)
@@ -44,9 +45,17 @@ pub fn mul_long(wide: i128, factor: i128) -> Int {
 // The same, but ties go away from zero.
 pub fn mul_long_symmetric(wide: i128, factor: i128) -> Int {
   require 0 <= wide <= i128(one / 4) * one, -i128(one) * 5 <= factor <= i128(one) * 5
+  claim result == if factor < 0 { -long_product(wide, -factor) } else { long_product(wide, factor) }
 
+  proof long_product_is_within(wide, factor.abs(), 5 * one)
   magnitude = mul_long(wide, factor.abs())
   if factor < 0 { -magnitude } else { magnitude }
+}
+
+// A product that's rounded twice: to 62 bits after the point, and then to a whole number.
+pub spec fn long_product(wide: Int, factor: Int) -> Int {
+  opaque
+  ((wide * factor + one / 2).floor_div(one) + one / 2).floor_div(one)
 }
 
 // Joining the two words by hand is faster than narrowing an i128, which tests its sign.
@@ -98,13 +107,15 @@ pub fn sqrt_of_ratio(numerator: Int, denominator: Int) -> Fraction {
 // The whole number that's nearest to a square root. There are no ties.
 pub fn nearest_sqrt(square: i128) -> Int {
   require 0 <= square <= i128(Int.max_value()) * Int.max_value()
+  claim result >= 0 and 4 * square < (2 * result + 1) * (2 * result + 1)
+  claim result == 0 or (2 * result - 1) * (2 * result - 1) < 4 * square
 
   root = wide_sqrt(square)
   if square - i128(root) * root > root { root + 1 } else { root }
 }
 
 fn wide_sqrt(square: i128) -> Int {
-  require 0 <= square < i128(1) << 126
+  require 0 <= square < i128(one) * one * 4
   claim 0 <= result and result * result <= square < (result + 1) * (result + 1)
   claim if square <= one * one { result <= one }
 

@@ -2,6 +2,8 @@
 
 must not panic
 
+part proofs/orientation
+
 import ./angle
 import ./fixed { Fixed, one }
 
@@ -14,6 +16,7 @@ type Cosine = Int where -one / 8 * 9 <= it <= one / 8 * 9
 
 // The shadow that a unit vector casts on a plane.
 pub type Axis { x: Cosine, y: Cosine }
+  claim square_length(@x, @y) <= percent(104)
 
 // The three axes of space, as seen in an orbit's plane.
 pub data Orientation { x: Axis, y: Axis, z: Axis }
@@ -31,15 +34,23 @@ pub fn Orientation.new(inclination: Int, node: Int, argument: Int) -> Orientatio
 
 // How far a point of the plane lies along this axis, with 62 bits after the point.
 pub fn Axis.coordinate(self, x: Fixed, y: Fixed) -> i128 {
+  // These are a little over the square roots of 8 and 5.
+  claim result.abs() <= 3 * one
+  claim if square_length(x, y) <= 5 * one * one { result.abs() <= one / 10 * 23 }
+
+  proof shadow_is_short(@x, @y, x, y)
   (i128(@x) * x + i128(@y) * y + one / 2) >> fixed.fraction_bits
 }
 
 // An angle's cosine and sine, which are exact at every right angle.
 fn axis_at(billionths: Int) -> Axis {
+  claim result.is_short()
+
   in_turn = billionths.floor_mod(4 * right_angle)
 
   // A share of a right angle is half of the same share of a half turn.
   halves = angle.halves(fixed.div(in_turn % right_angle, right_angle))
+  proof angle.halves_are_short(fixed.div(in_turn % right_angle, right_angle))
   match in_turn / right_angle {
     0 => Axis { x: halves.cos, y: halves.sin }
     1 => Axis { x: -halves.sin, y: halves.cos }
@@ -49,8 +60,36 @@ fn axis_at(billionths: Int) -> Axis {
 }
 
 // The shadow on a plane that's tilted about x.
-fn Axis.foreshortened(self, tilt: Axis) -> Axis { Axis { x: @x, y: Int(tilt.coordinate(@y, 0)) } }
+fn Axis.foreshortened(self, tilt: Axis) -> Axis {
+  proved require @is_short(), tilt.is_short()
+  claim result.is_short()
+
+  y = tilt.coordinate(@y, 0)
+  proof product_grows(tilt.x.abs(), @y.abs(), one, @y.abs())
+  proof product_grows(y.abs(), y.abs(), @y.abs(), @y.abs())
+  Axis { x: @x, y: Int(y) }
+}
 
 fn Axis.turned_back(self, turn: Axis) -> Axis {
+  proved require @is_short(), turn.is_short()
+
+  proof turning_keeps_length(
+    @x,
+    @y,
+    turn.x,
+    turn.y,
+    turn.coordinate(@x, @y),
+    turn.coordinate(@y, -@x),
+  )
   Axis { x: Int(turn.coordinate(@x, @y)), y: Int(turn.coordinate(@y, -@x)) }
+}
+
+pub spec fn square_length(x: Int, y: Int) -> Int { x * x + y * y }
+
+// A share of a unit vector's square length.
+spec fn percent(count: Int) -> Int { one / 100 * count * one }
+
+// An axis that hasn't been turned yet has been rounded less.
+spec fn Axis.is_short(self) -> Bool {
+  @x.abs() <= one and @y.abs() <= one and square_length(@x, @y) <= percent(101)
 }

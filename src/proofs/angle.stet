@@ -1,4 +1,4 @@
-// Why `halves` stays between 0 and 1, and is exact at both ends.
+// Why `halves` stays between 0 and 1 and near the unit circle, and is exact at both ends.
 
 part of angle
 
@@ -117,6 +117,48 @@ proof fn halves_are_fractions(angle: Angle) {
   product_is_within(sin, sine_of(offset), sin, max_offset)
   product_grows(sin, versine_of(offset), one, max_offset / 1_000)
   product_grows(cos, versine_of(offset), one, max_offset / 1_000)
+}
+
+// Neither half is more than this above its entry in the table.
+const max_gain = one / 500
+
+fn is_short_cell(sin: Fraction, cos: Fraction) -> Bool {
+  (most_sin, most_cos) = (i128(sin + max_gain), i128(cos + max_gain))
+  most_sin * most_sin + most_cos * most_cos <= i128(one / 100 * 101) * one
+}
+
+const cells_are_short: Bool = every cell in 0..=cells {
+  is_short_cell(half_sines[cell], half_sines[cells - cell])
+}
+
+// Turning a point by these can hardly stretch it.
+pub proof fn halves_are_short(angle: Angle) {
+  spec sin = halves(angle).sin
+  spec cos = halves(angle).cos
+
+  claim sin * sin + cos * cos <= one / 100 * 101 * one
+
+  cell = cell_of(angle)
+  offset = offset_of(rest_of(angle))
+  (entry_sin, entry_cos) = (half_sines[cell], half_sines[cells - cell])
+  prove cells_are_short
+  prove is_short_cell(entry_sin, entry_cos)
+  turns_gain_little(entry_sin, entry_cos, offset)
+  prove sin <= entry_sin + max_gain and cos <= entry_cos + max_gain
+  product_grows(sin, sin, entry_sin + max_gain, entry_sin + max_gain)
+  product_grows(cos, cos, entry_cos + max_gain, entry_cos + max_gain)
+}
+
+proof fn turns_gain_little(sin: Fraction, cos: Fraction, offset: Int) {
+  require offset.abs() <= max_offset
+  claim turned_sin(sin, cos, offset) <= sin + max_gain
+  claim turned_cos(sin, cos, offset) <= cos + max_gain
+
+  series_are_small(offset)
+  product_is_within(cos, sine_of(offset), one, max_offset)
+  product_is_within(sin, sine_of(offset), one, max_offset)
+  mul_nonnegative(sin, versine_of(offset))
+  mul_nonnegative(cos, versine_of(offset))
 }
 
 const ends_are_on_axis: Bool = halves(0).whole_sin() == 0 and halves(half_turn).whole_sin() == 0
