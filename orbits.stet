@@ -11,7 +11,7 @@ must not panic
 must terminate
 must be proved
 
-part crossing, laws, space, systems, proofs/crossing, proofs/phase, proofs/speed
+part crossing, laws, space, systems, proofs/crossing, proofs/phase, proofs/speed, proofs/systems
 
 import ./src/angle { Angle, Halves }
 import ./src/fixed { Fixed, Fraction, one }

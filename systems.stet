@@ -49,19 +49,35 @@ NoSuchBody is Shown {
 // Sums over a body and its ancestors. The speed has 62 bits after the point.
 data Totals { levels: Int = 0, size: Int = 0, speed: i128 = 0 }
 
-data Satellite { body: Body, orientation: Orientation, totals: Totals }
+type Satellite { body: Body, orientation: Orientation, totals: Totals }
+  claim @orientation == @body.angles.orientation()
+  claim 1 <= @totals.levels <= max_levels
+  claim @body.orbit.elements.semi_major_axis <= @totals.size <= max_total_size
+  claim @body.orbit.top_speed <= @totals.speed <= max_total_speed * one
 
 // The star has no entry, so body n is at index n - 1.
 pub type System { satellites: List<Satellite> }
+  claim every index, satellite in @satellites {
+    0 <= satellite.body.parent <= index
+      and satellite.is_below(totals_in(@satellites, satellite.body.parent))
+  }
 
 // A system that has only its star.
-pub fn System.new() -> System { System { satellites: [] } }
+pub fn System.new() -> System {
+  claim result.count() == 1
+
+  System { satellites: [] }
+}
 
 // How many bodies there are, including the star.
 pub fn System.count(self) -> Int { @satellites.size + 1 }
 
 // What an added body was given, or none for the star.
 pub fn System.body(self, number: Int) -> Body? fails NoSuchBody {
+  claim succeeds == (0 <= number < @count())
+  claim if succeeds { (result is none) == (number == 0) }
+  claim never panics
+
   if not @has(number) { fail NoSuchBody { number } }
   if number == star { none } else { @satellites[number - 1].body }
 }
@@ -69,9 +85,25 @@ pub fn System.body(self, number: Int) -> Body? fails NoSuchBody {
 // Adds a body that goes round `parent`, and returns its number.
 pub fn System.add(edit self, parent: Int, orbit: Orbit, angles: Angles = Angles {}) -> Int
     fails Refused {
+  claim match (old self).first_refusal(parent, orbit) {
+    some(first) => fails reason and reason == first
+    none => succeeds
+  }
+
+  claim if fails { identical(self, old self) }
+  claim if succeeds { result == (old self).count() and @count() == result + 1 }
+  claim if succeeds {
+    identical(@body(result), some(Body { parent, orbit, angles }))
+  }
+
+  claim @extends(old self)
+  claim never panics
+  claim terminates
+
   if not @has(parent) { fail :parent }
 
-  totals = @totals_of(parent).plus(orbit)
+  proof totals_are_true(self, parent)
+  totals = totals_in(@satellites, parent).plus(orbit)
   if totals.levels > max_levels { fail :depth }
   if not @shares_velocity_ticks(orbit) { fail :velocity_ticks }
   if totals.size > max_total_size { fail :size }
@@ -79,11 +111,46 @@ pub fn System.add(edit self, parent: Int, orbit: Orbit, angles: Angles = Angles 
 
   @satellites.push(Satellite {
     body: Body { parent, orbit, angles },
-    orientation: Orientation(angles.inclination, angles.ascending_node, angles.periapsis_argument),
+    orientation: angles.orientation(),
     totals,
   })
 
   @satellites.size
+}
+
+// README.md's refusals in the order of its table.
+spec fn System.first_refusal(self, parent: Int, orbit: Orbit) -> Refused? {
+  if parent < 0 or parent >= @count() { return :parent }
+
+  above = @lineage(parent)
+  ticks = orbit.elements.velocity_ticks
+  if above.size + 1 > 8 { return :depth }
+  if @count() > 1 and @satellites[0].body.orbit.elements.velocity_ticks != ticks {
+    return :velocity_ticks
+  }
+
+  if total_size(above + [orbit]) > 1 << 60 { return :size }
+  if total_speed(above + [orbit]) > (1 << 60) * one { return :speed }
+  none
+}
+
+// The orbits that lead from the star down to a body.
+spec fn System.lineage(self, number: Int) -> [Orbit] {
+  require 0 <= number < @count()
+  decreases number
+
+  if number == 0 { return [] }
+  body = @satellites[number - 1].body
+  @lineage(body.parent) + [body.orbit]
+}
+
+spec fn total_size(chain: [Orbit]) -> Int { chain.sum(orbit => orbit.elements.semi_major_axis) }
+spec fn total_speed(chain: [Orbit]) -> Int { chain.sum(orbit => orbit.top_speed) }
+
+// It has all the bodies of the earlier system, unchanged and with the same numbers.
+pub spec fn System.extends(self, earlier: System) -> Bool {
+  earlier.count() <= @count()
+    and every index, satellite in earlier.satellites { identical(@satellites[index], satellite) }
 }
 
 // A body's position, velocity and distance at a time, as seen from another.
@@ -133,10 +200,14 @@ fn System.shares_velocity_ticks(self, orbit: Orbit) -> Bool {
   orbit.elements.velocity_ticks == first.body.orbit.elements.velocity_ticks
 }
 
-fn System.totals_of(self, number: Int) -> Totals {
-  proved require @has(number)
+fn Angles.orientation(self) -> Orientation {
+  Orientation(@inclination, @ascending_node, @periapsis_argument)
+}
 
-  if number == star { Totals {} } else { @satellites[number - 1].totals }
+fn totals_in(satellites: [Satellite], number: Int) -> Totals {
+  proved require 0 <= number <= satellites.size
+
+  if number == star { Totals {} } else { satellites[number - 1].totals }
 }
 
 fn Totals.plus(self, orbit: Orbit) -> Totals {
