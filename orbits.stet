@@ -11,8 +11,17 @@ must not panic
 must terminate
 must be proved
 
-part crossing, laws, space, systems, proofs/crossing, proofs/phase, proofs/speed, proofs/systems
+part crossing
+part laws
+part space
+part systems
+part proofs/crossing
+part proofs/phase
+part proofs/space
+part proofs/speed
+part proofs/systems
 
+import cost
 import ./src/angle { Angle, Halves }
 import ./src/fixed { Fixed, Fraction, one }
 import ./src/kepler { Equation }

@@ -155,6 +155,12 @@ pub spec fn System.extends(self, earlier: System) -> Bool {
 
 // A body's position, velocity and distance at a time, as seen from another.
 pub fn System.state_at(self, body: Int, time: Int, from: Int = star) -> State3 fails NoSuchBody {
+  claim succeeds == (0 <= body < @count() and 0 <= from < @count())
+  claim if succeeds { result.position.has_nearest_length(result.distance) }
+  claim never panics
+  claim never allocates
+  claim terminates
+
   Motion { position, velocity } = @motion_at(body, time, from)
   State3 { position, velocity, distance: position.length() }
 }
@@ -162,22 +168,49 @@ pub fn System.state_at(self, body: Int, time: Int, from: Int = star) -> State3 f
 // Where a body is at a time, as seen from another.
 pub fn System.position_at(self, body: Int, time: Int, from: Int = star) -> Vector3
     fails NoSuchBody {
+  claim succeeds == (0 <= body < @count() and 0 <= from < @count())
+  claim never panics
+  claim never allocates
+
+  // It solves at most 16 orbits, each of which takes one step and at most 71 guesses.
+  claim cost.steps() <= 16 * 72
+
   @motion_at(body, time, from).position
 }
 
 // The length of that position, rounded to the nearest unit.
 pub fn System.distance_at(self, body: Int, time: Int, from: Int = star) -> Int fails NoSuchBody {
+  claim succeeds == (0 <= body < @count() and 0 <= from < @count())
+  claim never panics
+  claim never allocates
+  claim terminates
+
   @position_at(body, time, from).length()
 }
 
 // Climbs from both bodies until they meet, since the orbits above that would cancel. A parent has a
 // lower number than its moons, so the higher number is never an ancestor of the other.
 fn System.motion_at(self, body: Int, time: Int, from: Int) -> Motion fails NoSuchBody {
+  claim succeeds == (@has(body) and @has(from))
+  claim if succeeds {
+    result.position.is_within_size(2 * max_levels, 2 * max_total_size)
+  }
+
+  claim cost.steps() <= 16 * 72
+
   if not @has(body) { fail NoSuchBody { number: body } }
   if not @has(from) { fail NoSuchBody { number: from } }
 
   var motion = at_rest, target = body, observer = from
   while target != observer {
+    spec levels_left =
+      totals_in(@satellites, target).levels + totals_in(@satellites, observer).levels
+
+    invariant @has(target) and @has(observer)
+    invariant @is_within_climb(motion, body, target, from, observer)
+    invariant cost.steps() <= 72 * (2 * max_levels - levels_left)
+    decreases levels_left
+
     if target > observer {
       motion = motion.plus(@satellites[target - 1].motion_at(time))
       target = @satellites[target - 1].body.parent
@@ -205,7 +238,7 @@ fn Angles.orientation(self) -> Orientation {
 }
 
 fn totals_in(satellites: [Satellite], number: Int) -> Totals {
-  proved require 0 <= number <= satellites.size
+  require 0 <= number <= satellites.size
 
   if number == star { Totals {} } else { satellites[number - 1].totals }
 }

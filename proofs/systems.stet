@@ -1,4 +1,4 @@
-// Why a system's totals are right.
+// Why a system's totals are right, and why its sums fit in an Int.
 
 part of orbits
 
@@ -21,4 +21,27 @@ proof fn totals_are_true(system: System, number: Int) {
   if number > 0 {
     totals_are_true(system, system.satellites[number - 1].body.parent)
   }
+}
+
+// The motion is no more than the orbits that have been climbed so far can add up to.
+spec fn System.is_within_climb(
+  self,
+  motion: Motion,
+  body: Int,
+  target: Int,
+  from: Int,
+  observer: Int,
+) -> Bool {
+  require 0 <= body < @count(),
+    0 <= target < @count(),
+    0 <= from < @count(),
+    0 <= observer < @count()
+
+  (a, above_a) = (totals_in(@satellites, body), totals_in(@satellites, target))
+  (b, above_b) = (totals_in(@satellites, from), totals_in(@satellites, observer))
+  motion.is_within(
+    a.levels - above_a.levels + b.levels - above_b.levels,
+    a.size - above_a.size + b.size - above_b.size,
+    a.speed - above_a.speed + b.speed - above_b.speed,
+  )
 }

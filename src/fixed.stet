@@ -36,6 +36,7 @@ pub fn mul_wide(wide: i128, factor: Fixed) -> Int {
 pub fn mul_long(wide: i128, factor: i128) -> Int {
   require 0 <= wide <= i128(one / 4) * one, -i128(one) * 5 <= factor <= i128(one) * 5
   claim result == long_product(wide, factor)
+  claim (result.abs() - 1) * one * one <= wide * factor.abs()
 
   whole = Int(wide >> fraction_bits)
   fraction = Int(u64.wrap(wide) % one)
@@ -46,8 +47,9 @@ pub fn mul_long(wide: i128, factor: i128) -> Int {
 pub fn mul_long_symmetric(wide: i128, factor: i128) -> Int {
   require 0 <= wide <= i128(one / 4) * one, -i128(one) * 5 <= factor <= i128(one) * 5
   claim result == if factor < 0 { -long_product(wide, -factor) } else { long_product(wide, factor) }
+  claim (result.abs() - 1) * one * one <= wide * factor.abs()
 
-  proof long_product_is_within(wide, factor.abs(), 5 * one)
+  proof product_grows(wide, factor.abs(), one / 4 * one, 5 * one)
   magnitude = mul_long(wide, factor.abs())
   if factor < 0 { -magnitude } else { magnitude }
 }

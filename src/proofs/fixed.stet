@@ -1,4 +1,4 @@
-// Why wide_sqrt is exact, and how large a long product can be.
+// Why wide_sqrt is exact.
 
 part of fixed
 
@@ -20,13 +20,4 @@ proof fn newton_step_lands(square: Int, rough: Int, step: Int, root: Int) {
   require root == (rough + square / rough) / 2
   claim rough <= root <= rough + step
   claim (root - 1) * (root - 1) <= square < (root + 1) * (root + 1)
-}
-
-pub proof fn long_product_is_within(wide: Int, factor: Int, most: Int) {
-  require wide >= 0, factor.abs() <= most
-  claim (long_product(wide, factor).abs() - 1) * one * one <= wide * most
-  claim (long_product(wide, -factor).abs() - 1) * one * one <= wide * most
-
-  mul_monotonic(factor, most, wide)
-  mul_monotonic(-most, factor, wide)
 }

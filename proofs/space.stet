@@ -1,0 +1,68 @@
+// Why turned positions and velocities are small enough to add up. No coordinate is truly over twice
+// the size, and 2.3 times is about the most that still lets the longest distance fit in an Int.
+
+part of orbits
+
+spec fn Vector3.largest_part(self) -> Int { max(@x.abs(), max(@y.abs(), @z.abs())) }
+
+spec fn Vector3.has_room_for(self, other: Vector3) -> Bool {
+  @largest_part() + other.largest_part() <= Int.max_value()
+}
+
+// For a sum over this many orbits, each of which may have been rounded up.
+spec fn Motion.is_within(self, count: Int, size: Int, speed: Int) -> Bool {
+  @position.is_within_size(count, size) and @velocity.is_within_speed(count, speed)
+}
+
+spec fn Vector3.is_within_size(self, count: Int, size: Int) -> Bool {
+  10 * (@largest_part() - count) <= 23 * size
+}
+
+spec fn Vector3.is_within_speed(self, count: Int, speed: Int) -> Bool {
+  one * (@largest_part() - count) <= 3 * speed
+}
+
+// Either the sine is at most 1, or the cosine is at least -1/2.
+proof fn position_shares_are_short(orbit: Orbit, halves: Halves) {
+  spec shares = orbit.position_shares(halves)
+
+  claim orientation.square_length(shares.0, shares.1) <= 5 * one * one
+
+  smaller = min(halves.sin, halves.cos)
+  if smaller <= one / 2 {
+    orientation.length_is_within(shares.0, shares.1, 2 * one, one)
+  } else {
+    product_grows(one / 2, one / 2, smaller, smaller)
+    product_grows(smaller, smaller, one / 100 * 71, one / 100 * 71)
+    orientation.length_is_within(shares.0, shares.1, one / 2 * 3, one / 2 * 3)
+  }
+}
+
+proof fn parts_are_within(wide: Int, axes: Orientation, x: Int, y: Int, most: Int) {
+  spec along_x = axes.x.coordinate(x, y).abs()
+  spec along_y = axes.y.coordinate(x, y).abs()
+  spec along_z = axes.z.coordinate(x, y).abs()
+
+  require wide >= 0, -2 * one <= x < 2 * one, -2 * one <= y < 2 * one
+  require along_x <= most, along_y <= most, along_z <= most
+
+  claim max(wide * along_x, max(wide * along_y, wide * along_z)) <= wide * most
+
+  mul_monotonic(along_x, most, wide)
+  mul_monotonic(along_y, most, wide)
+  mul_monotonic(along_z, most, wide)
+}
+
+proof fn square_length_fits(vector: Vector3) {
+  spec most = max_total_size / 100 * 461
+
+  require vector.largest_part() <= most
+
+  claim 0 <= vector.x * vector.x <= most * most
+  claim 0 <= vector.y * vector.y <= most * most
+  claim 0 <= vector.z * vector.z <= most * most
+
+  product_grows(vector.x.abs(), vector.x.abs(), most, most)
+  product_grows(vector.y.abs(), vector.y.abs(), most, most)
+  product_grows(vector.z.abs(), vector.z.abs(), most, most)
+}
