@@ -42,3 +42,104 @@ pub proof fn periapsis_is_closest(orbit: Orbit, time: Time) {
 
   distance_is_between_ends(orbit, time)
 }
+
+// A seen from B, plus B seen from C, is exactly A seen from C.
+pub proof fn views_add_up(system: System, a: Int, b: Int, c: Int, time: Time) {
+  spec first = system.state_at(a, time, from: b)
+  spec second = system.state_at(b, time, from: c)
+  spec whole = system.state_at(a, time, from: c)
+
+  require 0 <= a < system.count(), 0 <= b < system.count(), 0 <= c < system.count()
+
+  claim whole.position.is_sum_of(first.position, second.position)
+  claim whole.velocity.is_sum_of(first.velocity, second.velocity)
+}
+
+pub spec fn Vector3.is_sum_of(self, first: Vector3, second: Vector3) -> Bool {
+  @x == first.x + second.x and @y == first.y + second.y and @z == first.z + second.z
+}
+
+// What's proved of a system's states therefore holds for the other two questions.
+pub proof fn questions_agree(system: System, body: Int, time: Time, from: Int) {
+  require 0 <= body < system.count(), 0 <= from < system.count()
+
+  claim system.state_at(body, time, from).position == system.position_at(body, time, from)
+  claim system.state_at(body, time, from).distance == system.distance_at(body, time, from)
+}
+
+// System.add claims that a system extends what it was, whether the body is accepted or not.
+pub proof fn adding_changes_no_answer(
+  system: System,
+  earlier: System,
+  body: Int,
+  time: Time,
+  from: Int,
+) {
+  require system.extends(earlier), 0 <= body < earlier.count(), 0 <= from < earlier.count()
+
+  claim system.state_at(body, time, from) == earlier.state_at(body, time, from)
+
+  paths_are_kept(system, earlier, body, time)
+  paths_are_kept(system, earlier, from, time)
+}
+
+// Seen from its parent, a body has exactly the same state after any whole number of its periods.
+pub proof fn periods_repeat_from_parent(
+  system: System,
+  number: Int,
+  body: Body,
+  time: Time,
+  later: Time,
+  revolutions: Int,
+) {
+  spec period = body.orbit.elements.period
+
+  require system.holds(number, body), later == time + revolutions * period
+
+  claim system.state_at(number, later, body.parent) == system.state_at(number, time, body.parent)
+
+  prove later.floor_mod(period) == time.floor_mod(period)
+  prove body.orbit.phase_at(later) == body.orbit.phase_at(time)
+  parent_sees_one_orbit(system, number, body, time)
+  parent_sees_one_orbit(system, number, body, later)
+}
+
+// Seen from its parent, a body with no angles has exactly its flat orbit's position and velocity.
+pub proof fn no_angles_leave_orbit_flat(system: System, number: Int, body: Body, time: Time) {
+  spec state = system.state_at(number, time, from: body.parent)
+  spec flat = body.orbit.state_at(time)
+
+  require system.holds(number, body), body.angles == Angles {}
+
+  claim state.position == Vector3 { x: flat.position.x, y: flat.position.y, z: 0 }
+  claim state.velocity == Vector3 { x: flat.velocity.x, y: flat.velocity.y, z: 0 }
+
+  parent_sees_one_orbit(system, number, body, time)
+  place = body.orbit.place(body.orbit.phase_at(time))
+  no_angles_keep_position(body.orbit, place)
+  no_angles_keep_velocity(body.orbit, place)
+}
+
+// Two bodies on the same orbit, with angles that are whole turns apart, look exactly the same from
+// their parents.
+pub proof fn whole_turns_change_nothing(
+  system: System,
+  number: Int,
+  body: Body,
+  other: Int,
+  twin: Body,
+  time: Time,
+) {
+  spec turn = 360_000_000_000
+
+  require system.holds(number, body), system.holds(other, twin), identical(body.orbit, twin.orbit)
+  require (body.angles.inclination - twin.angles.inclination) % turn == 0
+  require (body.angles.ascending_node - twin.angles.ascending_node) % turn == 0
+  require (body.angles.periapsis_argument - twin.angles.periapsis_argument) % turn == 0
+
+  claim system.state_at(number, time, body.parent) == system.state_at(other, time, twin.parent)
+
+  prove body.angles.orientation() == twin.angles.orientation()
+  parent_sees_one_orbit(system, number, body, time)
+  parent_sees_one_orbit(system, other, twin, time)
+}

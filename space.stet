@@ -16,6 +16,7 @@ const at_rest = Motion { position: zero, velocity: zero }
 fn Orbit.turned_at(self, time: Int, axes: Orientation) -> Motion {
   proved require @elements.semi_major_axis <= max_total_size, @top_speed <= max_total_speed * one
   claim result.is_within(1, @elements.semi_major_axis, @top_speed)
+  claim never panics
   claim cost.steps() <= 71
 
   place = @place(@phase_at(time))

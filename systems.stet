@@ -76,6 +76,7 @@ pub fn System.count(self) -> Int { @satellites.size + 1 }
 pub fn System.body(self, number: Int) -> Body? fails NoSuchBody {
   claim succeeds == (0 <= number < @count())
   claim if succeeds { (result is none) == (number == 0) }
+  claim if succeeds and result is some(given) { @holds(number, given) }
   claim never panics
 
   if not @has(number) { fail NoSuchBody { number } }
@@ -92,9 +93,7 @@ pub fn System.add(edit self, parent: Int, orbit: Orbit, angles: Angles = Angles 
 
   claim if fails { identical(self, old self) }
   claim if succeeds { result == (old self).count() and @count() == result + 1 }
-  claim if succeeds {
-    identical(@body(result), some(Body { parent, orbit, angles }))
-  }
+  claim if succeeds { @holds(result, Body { parent, orbit, angles }) }
 
   claim @extends(old self)
   claim never panics
@@ -147,6 +146,11 @@ spec fn System.lineage(self, number: Int) -> [Orbit] {
 spec fn total_size(chain: [Orbit]) -> Int { chain.sum(orbit => orbit.elements.semi_major_axis) }
 spec fn total_speed(chain: [Orbit]) -> Int { chain.sum(orbit => orbit.top_speed) }
 
+// This body was added, and was given this number.
+pub spec fn System.holds(self, number: Int, body: Body) -> Bool {
+  0 < number < @count() and identical(@satellites[number - 1].body, body)
+}
+
 // It has all the bodies of the earlier system, unchanged and with the same numbers.
 pub spec fn System.extends(self, earlier: System) -> Bool {
   earlier.count() <= @count()
@@ -193,6 +197,10 @@ pub fn System.distance_at(self, body: Int, time: Int, from: Int = star) -> Int f
 fn System.motion_at(self, body: Int, time: Int, from: Int) -> Motion fails NoSuchBody {
   claim succeeds == (@has(body) and @has(from))
   claim if succeeds {
+    result.exact() == @from_star(body, time).minus(@from_star(from, time))
+  }
+
+  claim if succeeds {
     result.position.is_within_size(2 * max_levels, 2 * max_total_size)
   }
 
@@ -207,6 +215,8 @@ fn System.motion_at(self, body: Int, time: Int, from: Int) -> Motion fails NoSuc
       totals_in(@satellites, target).levels + totals_in(@satellites, observer).levels
 
     invariant @has(target) and @has(observer)
+    invariant motion.exact().plus(@from_star(target, time).minus(@from_star(observer, time)))
+      == @from_star(body, time).minus(@from_star(from, time))
     invariant @is_within_climb(motion, body, target, from, observer)
     invariant cost.steps() <= 72 * (2 * max_levels - levels_left)
     decreases levels_left

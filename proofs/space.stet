@@ -66,3 +66,35 @@ proof fn square_length_fits(vector: Vector3) {
   product_grows(vector.y.abs(), vector.y.abs(), most, most)
   product_grows(vector.z.abs(), vector.z.abs(), most, most)
 }
+
+proof fn no_angles_keep_position(orbit: Orbit, place: Place) {
+  spec turned = orbit.turned_position(place, Orientation(0, 0, 0))
+  spec flat = orbit.position_of(place)
+
+  require orbit.elements.semi_major_axis <= max_total_size
+
+  claim turned.x == flat.x and turned.y == flat.y and turned.z == 0
+
+  (x, across) = orbit.position_shares(place.halves)
+  size = orbit.elements.semi_major_axis
+  orientation.no_angles_keep_a_point(x, if place.is_returning { -across } else { across })
+  prove fixed.long_product(size * one, x) == fixed.mul(x, size)
+  prove fixed.long_product(size * one, across) == fixed.mul(across, size)
+  prove fixed.long_product(size * one, 0) == 0
+}
+
+proof fn no_angles_keep_velocity(orbit: Orbit, place: Place) {
+  spec turned = orbit.turned_velocity(place, Orientation(0, 0, 0))
+  spec flat = orbit.velocity_of(place)
+
+  require orbit.top_speed <= max_total_speed * one
+
+  claim turned.x == flat.x and turned.y == flat.y and turned.z == 0
+
+  (leftward, y) = orbit.velocity_shares(place.halves)
+  prove leftward >= 0
+  orientation.no_angles_keep_a_point(if place.is_returning { leftward } else { -leftward }, y)
+  fixed.wide_product_is_long(orbit.top_speed, leftward)
+  fixed.wide_product_is_long(orbit.top_speed, y)
+  prove fixed.long_product(orbit.top_speed, 0) == 0
+}

@@ -1,4 +1,4 @@
-// Why a system's totals are right, and why its sums fit in an Int.
+// Why a system's totals are right, and why its sums are exact and fit in an Int.
 
 part of orbits
 
@@ -44,4 +44,64 @@ spec fn System.is_within_climb(
     a.size - above_a.size + b.size - above_b.size,
     a.speed - above_a.speed + b.speed - above_b.speed,
   )
+}
+
+// A Motion whose parts have no limits.
+spec data ExactVector { x: Int = 0, y: Int = 0, z: Int = 0 }
+spec data ExactMotion { position: ExactVector, velocity: ExactVector }
+
+spec fn Vector3.exact(self) -> ExactVector { ExactVector { x: @x, y: @y, z: @z } }
+
+spec fn ExactVector.plus(self, sign: Int, other: ExactVector) -> ExactVector {
+  ExactVector { x: @x + sign * other.x, y: @y + sign * other.y, z: @z + sign * other.z }
+}
+
+spec fn Motion.exact(self) -> ExactMotion {
+  ExactMotion { position: @position.exact(), velocity: @velocity.exact() }
+}
+
+spec fn ExactMotion.plus(self, other: ExactMotion) -> ExactMotion {
+  ExactMotion {
+    position: @position.plus(1, other.position),
+    velocity: @velocity.plus(1, other.velocity),
+  }
+}
+
+spec fn ExactMotion.minus(self, other: ExactMotion) -> ExactMotion {
+  ExactMotion {
+    position: @position.plus(-1, other.position),
+    velocity: @velocity.plus(-1, other.velocity),
+  }
+}
+
+// The sum of the turned orbits that lead from the star down to a body.
+spec fn System.from_star(self, number: Int, time: Time) -> ExactMotion {
+  require 0 <= number < @count()
+  decreases number
+
+  if number == 0 {
+    return ExactMotion { position: ExactVector {}, velocity: ExactVector {} }
+  }
+
+  satellite = @satellites[number - 1]
+  @from_star(satellite.body.parent, time).plus(satellite.motion_at(time).exact())
+}
+
+proof fn paths_are_kept(system: System, earlier: System, number: Int, time: Time) {
+  require system.extends(earlier), 0 <= number < earlier.count()
+  decreases number
+  claim system.from_star(number, time) == earlier.from_star(number, time)
+
+  if number > 0 {
+    paths_are_kept(system, earlier, earlier.satellites[number - 1].body.parent, time)
+  }
+}
+
+proof fn parent_sees_one_orbit(system: System, number: Int, body: Body, time: Time) {
+  spec state = system.state_at(number, time, from: body.parent)
+  spec motion = body.orbit.turned_at(time, body.angles.orientation())
+
+  require system.holds(number, body)
+
+  claim state.position == motion.position and state.velocity == motion.velocity
 }

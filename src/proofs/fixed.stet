@@ -1,4 +1,4 @@
-// Why wide_sqrt is exact.
+// Why wide_sqrt is exact, and why mul_wide and mul_long agree.
 
 part of fixed
 
@@ -20,4 +20,9 @@ proof fn newton_step_lands(square: Int, rough: Int, step: Int, root: Int) {
   require root == (rough + square / rough) / 2
   claim rough <= root <= rough + step
   claim (root - 1) * (root - 1) <= square < (root + 1) * (root + 1)
+}
+
+pub proof fn wide_product_is_long(wide: i128, factor: Fixed) {
+  require 0 <= wide <= one * one, -2 * one <= factor < 2 * one
+  claim mul_wide(wide, factor) == long_product(wide, factor)
 }

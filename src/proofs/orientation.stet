@@ -82,3 +82,23 @@ proof fn rounding_keeps_length(x: Int, y: Int, new_x: Int, new_y: Int) {
   parts_are_within(x, y, 2 * one * one)
   length_is_within(new_x * one, new_y * one, x.abs() + one, y.abs() + one)
 }
+
+const flat = Orientation {
+  x: Axis { x: one, y: 0 },
+  y: Axis { x: 0, y: one },
+  z: Axis { x: 0, y: 0 },
+}
+
+const zero_is_flat: Bool = Orientation(0, 0, 0) == flat
+
+pub proof fn no_angles_keep_a_point(x: Fixed, y: Fixed) {
+  spec axes = Orientation(0, 0, 0)
+
+  require -2 * one <= x < 2 * one, -2 * one <= y < 2 * one
+
+  claim axes.x.coordinate(x, y) == x
+    and axes.y.coordinate(x, y) == y
+    and axes.z.coordinate(x, y) == 0
+
+  prove zero_is_flat
+}
