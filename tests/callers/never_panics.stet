@@ -1,6 +1,6 @@
 // A game that proves that it can't panic in the package, as README.md tells it to. Every public
 // call belongs here, with any arguments.
-import orbits { Crossing, Elements, Orbit, State, Vector }
+import orbits { Angles, Body, Crossing, Elements, Orbit, State, State3, System, Vector, Vector3 }
 
 pub fn load(elements: Elements) -> Orbit {
   claim never panics
@@ -25,10 +25,42 @@ pub fn next_alarm(orbit: Orbit, distance: Int, now: Int) -> Crossing? {
   orbit.next_crossing(distance, after: now)
 }
 
+pub fn discover(edit system: System, parent: Int, orbit: Orbit, angles: Angles) -> Int {
+  claim never panics
+  claim terminates
+
+  system.add(parent, orbit, angles)
+}
+
+pub fn look_up(system: System, number: Int) -> (Int, Body?) {
+  claim never panics
+  claim terminates
+  claim never allocates
+
+  (system.count(), system.body(number))
+}
+
+pub fn observe(system: System, body: Int, time: Int, from: Int) -> (Vector3, Int, State3) {
+  claim never panics
+  claim terminates
+  claim never allocates
+
+  (
+    system.position_at(body, time, from),
+    system.distance_at(body, time, from),
+    system.state_at(body, time, from),
+  )
+}
+
 // Allocation is only checked in code that's built.
 fn main() {
   number = Env.args().size
   orbit = load(Elements { semi_major_axis: number, eccentricity: number, period: number })
   _ = locate(orbit, number)
   _ = next_alarm(orbit, number, number)
+
+  var system = System()
+  _ = discover(edit system, number, orbit, Angles { inclination: number })
+  _ = look_up(system, number)
+  _ = observe(system, number, number, number)
 }

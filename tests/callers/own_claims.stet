@@ -1,5 +1,5 @@
 // A game whose own claims rest on the package's. Every law in laws.stet belongs here.
-import orbits { Crossing, Orbit, State }
+import orbits { Angles, Body, Crossing, Orbit, State, State3, System, Vector3, degree, star }
 
 pub fn range(orbit: Orbit, time: Int) -> Int {
   claim result >= 0
@@ -47,6 +47,49 @@ pub fn next_approach(orbit: Orbit, distance: Int, now: Int) -> Crossing? {
   }
 
   orbit.next_crossing(distance, after: now)
+}
+
+pub fn aim(system: System, ship: Int, target: Int, time: Int) -> Vector3 {
+  require 0 <= ship < system.count(), 0 <= target < system.count()
+  claim succeeds
+    and system.position_at(target, time).is_sum_of(result, system.position_at(ship, time))
+
+  proof orbits.views_add_up(system, target, ship, star, time)
+  proof orbits.questions_agree(system, target, time, star)
+  proof orbits.questions_agree(system, ship, time, star)
+  system.state_at(target, time, from: ship).position
+}
+
+// A law covers the calls that return, so these two make each call that they compare.
+pub fn launch_leaves_base(edit system: System, base: Int, orbit: Orbit, time: Int) -> Bool {
+  claim if succeeds { result }
+
+  spec earlier = system
+  before = system.state_at(base, time)
+  _ = system.add(base, orbit)
+  proof orbits.adding_changes_no_answer(system, earlier, base, time, star)
+  system.state_at(base, time) == before
+}
+
+pub fn laps_in_the_plane(edit system: System, parent: Int, orbit: Orbit) -> Bool {
+  claim if succeeds { result }
+
+  number = system.add(parent, orbit)
+  start = system.state_at(number, 0, from: parent)
+  spec body = Body { parent, orbit, angles: Angles {} }
+  proof orbits.no_angles_leave_orbit_flat(system, number, body, 0)
+  proof orbits.periods_repeat_from_parent(system, number, body, 0, orbit.elements.period, 1)
+  start.position.x == orbit.state_at(0).position.x
+    and system.state_at(number, orbit.elements.period, from: parent) == start
+}
+
+pub proof fn twins_meet(system: System, first: Body, second: Body, time: Int) {
+  require system.holds(1, first), system.holds(2, second), identical(first.orbit, second.orbit)
+  require first.parent == star, first.angles == Angles {}
+  require second.parent == star, second.angles == Angles { inclination: 360 * degree }
+  claim system.state_at(1, time) == system.state_at(2, time)
+
+  orbits.whole_turns_change_nothing(system, 1, first, 2, second, time)
 }
 
 fn main() {}
