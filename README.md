@@ -1,5 +1,5 @@
 # orbits
-Solves Kepler's equation in whole numbers, so that a space game can jump to any date and get identical positions on every machine. Nothing is stepped forward, so nothing drifts, and a date a billion years off costs the same as tomorrow.
+Solves Kepler's equation in whole numbers, so that a space game can jump to any date and get identical positions on every machine. Nothing is stepped forward, so nothing drifts, and a date a billion years off costs the same as tomorrow. It has lone orbits in a plane, and whole systems with tilted orbits and moons.
 
 Add it to a program with `stet add PATH/TO/orbits studio/orbits`.
 
@@ -24,7 +24,7 @@ fn main() {
 }
 ```
 
-Answers are in the orbit's own plane. The star is at the origin, the closest point is on the positive x axis, and the body goes counterclockwise. A time is any Int, counted in ticks.
+A lone orbit's answers are in its own plane. The star is at the origin, the closest point is on the positive x axis, and the body goes counterclockwise. A time is any Int, counted in ticks.
 
 | Call | What it gives | Rough time |
 |-|-|-|
@@ -35,6 +35,8 @@ Answers are in the orbit's own plane. The star is at the origin, the closest poi
 | `next_crossing(distance, after)` | The first later tick at which the body has changed sides of that distance, and whether it went `inward` or `outward`. It's none if that never happens, and fails with `EndOfTime` if the tick won't fit in an Int | 560 ns |
 
 The times are from bench/main.stet on a 2.1 GHz Xeon, and hardly depend on the ellipse's shape. demo/main.stet draws Halley's comet and finds its next visit. Build it with `stet build demo/main.stet -o tmp/demo`, and run `tmp/demo`.
+
+Crossings are judged at whole ticks, by the rounded distance, so finer units of length and time sharpen them. Measured in kilometers, a geostationary satellite with eccentricity 0.0002 crosses 812 seconds late.
 
 ## Supported orbits
 | Element | Range | Otherwise |
@@ -48,10 +50,80 @@ The times are from bench/main.stet on a 2.1 GHz Xeon, and hardly depend on the e
 
 Rounding may also refuse a top speed that's within one part in 2^46 of its limit, or accept one that's up to a unit over.
 
+## Systems
+A system begins with its star, which is body 0. Each body that's added goes round an earlier one, and gets the next number. There's no limit on how many. This is demo/moon.stet, which `stet run demo/moon.stet` runs:
+
+```stet
+// The Sun, Earth and the Moon, in kilometers and seconds from noon on 1 January 2000.
+import studio/orbits { Angles, Elements, Orbit, System, star }
+
+fn main() {
+  earth_orbit = Orbit(Elements {
+    semi_major_axis: 149_598_261,
+    eccentricity: 16_711_230,
+    period: 31_558_150,
+    periapsis_time: 216_797,
+    velocity_ticks: 3_600,
+  })
+
+  moon_orbit = Orbit(Elements {
+    semi_major_axis: 384_400,
+    eccentricity: 54_900_000,
+    period: 2_360_592,
+    periapsis_time: -886_992,
+    velocity_ticks: 3_600,  // Every orbit in a system needs the same.
+  })
+
+  // Angles are in billionths of a degree.
+  var system = System()
+  earth = system.add(star, earth_orbit, Angles { periapsis_argument: 102_937_681_930 })
+  moon = system.add(earth, moon_orbit, Angles {
+    inclination: 5_160_000_000,
+    ascending_node: 125_080_000_000,
+    periapsis_argument: 318_150_000_000,
+  })
+
+  time = 20 * 86_400
+  position = system.position_at(moon, time, from: earth)
+  Console.print("From Earth, the Moon is at ({position.x}, {position.y}, {position.z}) km")
+  Console.print("It's {system.distance_at(moon, time)} km from the Sun")
+}
+```
+```text
+From Earth, the Moon is at (-217512, 297379, 640) km
+It's 147581146 km from the Sun
+```
+
+The flat orbit is turned about z by `periapsis_argument`, then about x by `inclination`, and then about z by `ascending_node`. A quarter turn about z takes +x to +y, and one about x takes +y to +z. All bodies share these axes, so a moon doesn't inherit its planet's tilt. An angle is any Int, in billionths of a degree, and 0 by default. `90 * orbits.degree` is a right angle.
+
+| Call | What it gives |
+|-|-|
+| `System()` | A system with only its star |
+| `add(parent, orbit, angles)` | The new body's number, or the failure `Refused`. The angles may be left out |
+| `count()` | How many bodies there are, including the star |
+| `body(number)` | Its `parent`, `orbit` and `angles` as they were given, or none for the star |
+| `position_at(body, time, from)` | `x`, `y` and `z`, as seen from the body `from`, which is the star by default |
+| `distance_at(body, time, from)` | That position's length, to the nearest unit. It may differ slightly from the orbit's own distance, which crossings use |
+| `state_at(body, time, from)` | `position`, `velocity` and `distance` together |
+
+The last four fail with `NoSuchBody` for a number that's no body's. A question solves each orbit between its two bodies, so at most 16, and each costs about one and a half times a lone orbit's `state_at`.
+
+A refused body changes nothing and uses no number. The refusal names the first of these that applies:
+
+| `Refused` | When |
+|-|-|
+| `:parent` | There's no such body |
+| `:depth` | It would be over 8 levels below the star. A planet is level 1 |
+| `:velocity_ticks` | Its orbit's differ from those of body 1 |
+| `:size` | Its semi-major axis and its ancestors' add up to over 2^60 |
+| `:speed` | Its top speed and its ancestors' add up to over 2^60. Rounding may blur this by one part in 2^46 |
+
 ## Accuracy
 Answers are rounded to whole units, which costs up to half of one. With semi-major axis a, at distance r, the arithmetic adds at most:
 - a / 2^57 × √(a / r) to a coordinate or a distance. For Earth that's about a micrometer.
 - top speed / 2^56 × (a / r)^1.5 to each part of a velocity.
+
+In a system, a body's position and velocity from its parent are also rounded just once, and the arithmetic adds at most four times those amounts. With all angles 0, they're exactly the lone orbit's. Every other position or velocity is an exact sum and difference of those, so the errors of the orbits between the two bodies add up.
 
 ## How it works
 A time is reduced to its place in the period, and then to a binary angle with 63 bits to a turn. A table gives a first guess at the solution. Newton steps improve it inside a bracket that shrinks with every guess, and a step that would leave the bracket is replaced by halving. One step is usually enough. After eight, only halving is used, which fixes the limit on the work. Numbers have 62 bits after the point and products have 128 bits. The package has no floats, even in making the tables. Stet's own whole-number square root starts from one, but its answer is exact.
@@ -66,11 +138,20 @@ A time is reduced to its place in the period, and then to a binary angle with 63
 - Even after rounding, the distance never falls on the way out.
 - `next_crossing` gives the first tick after `after` at which the body changes sides by `distance_at`, with the right direction, and that's at most a period later. It's none only if the body is on the same side at every date. It fails with `EndOfTime` only within a period of the largest Int, and only if no crossing is left before it. Its search tries at most 59 ticks.
 
-The rules are the claims in orbits.stet, crossing.stet, laws.stet, proved.stet and src/kepler.stet, and the reasons are in proofs/ and src/proofs/. The proofs don't follow how the two tables are made. The build checks each entry for what they need.
+Of a system:
+- Every body has a position, a velocity and a distance from every other, at every date. A question fails only for a number that's no body's. The three questions agree, and the distance is the position's length to the nearest unit.
+- A question never allocates. However many bodies there are, `position_at` goes round its loops at most 1,152 times, which is enough for 16 orbits. The other two make the same walk and then take one square root. That's only proved to end, since the prover can't count the steps inside Stet's own.
+- A seen from B, plus B seen from C, is exactly A seen from C, in position and velocity.
+- An accepted body gets the next number, reads back as it was given, and changes no answer about the others. A refused one changes nothing.
+- Seen from its parent, a body has exactly the same state after any whole number of its periods, or with angles that are whole turns apart. With all angles 0, it has exactly its lone orbit's position and velocity, with z 0.
+- A body is refused exactly when one of the five reasons applies, and the first is named. For `:speed`, that's by the top speeds as the package rounds them. That their sum is within one part in 2^46 of the true one is only tested.
 
-To prove that your own function can't panic in this package, give it `claim never panics`. Stet 55 refuses `must not panic` in a program that calls the package, and names the overflow checks whose proofs need the package's claims. It accepts `must only panic explicitly`. Your own claims can also rest on the laws in laws.stet, and on the claims of `next_crossing`. tests/callers/ has examples, which test/callers.sh proves in a separate project.
+The rules are the claims in orbits.stet, crossing.stet, systems.stet, laws.stet, proved.stet and src/kepler.stet, and the reasons are in proofs/ and src/proofs/. The proofs don't follow how the two tables are made. The build checks each entry for what they need.
+
+To prove that your own function can't panic in this package, give it `claim never panics`. Stet 55 refuses `must not panic` in a program that calls the package, and names the overflow checks whose proofs need the package's claims. It accepts `must only panic explicitly`. Your own claims can also rest on the laws in laws.stet, and on the claims of `next_crossing` and `add`. If Stet says that a system's call isn't known to return, have your function make each call that the law compares. tests/callers/ has examples, which test/callers.sh proves in a separate project.
 
 ## What's only tested
 - The accuracy above, against a slow 90-bit model, on generated orbits and at the limits of every range. That includes the formulas that turn the solver's answer into a position, a velocity and a distance, and that the body goes counterclockwise. So the proofs don't show that the answers are close to the true ones.
+- The accuracy of turned orbits, against the same model. That includes the order and the direction of the three turns.
 - The words of each failure's message.
-- That the bits are the same everywhere. Tests pin hashes of the answers, for the limits and for 3,000 orbits of every size, shape and period. test/targets.sh runs them as optimized native code, Wasm and JavaScript. No processor but x86-64 has been tried.
+- That the bits are the same everywhere. Tests pin hashes of the answers, for the limits and for 3,000 orbits of every size, shape and period, and for 100 systems. test/targets.sh runs them as optimized native code, Wasm and JavaScript. No processor but x86-64 has been tried.
