@@ -32,8 +32,9 @@ proof fn position_shares_are_short(orbit: Orbit, halves: Halves) {
   if smaller <= one / 2 {
     orientation.length_is_within(shares.0, shares.1, 2 * one, one)
   } else {
-    product_grows(one / 2, one / 2, smaller, smaller)
     product_grows(smaller, smaller, one / 100 * 71, one / 100 * 71)
+
+    // Here neither share is over one and a half.
     orientation.length_is_within(shares.0, shares.1, one / 2 * 3, one / 2 * 3)
   }
 }
@@ -47,10 +48,6 @@ proof fn parts_are_within(wide: Int, axes: Orientation, x: Int, y: Int, most: In
   require along_x <= most, along_y <= most, along_z <= most
 
   claim max(wide * along_x, max(wide * along_y, wide * along_z)) <= wide * most
-
-  mul_monotonic(along_x, most, wide)
-  mul_monotonic(along_y, most, wide)
-  mul_monotonic(along_z, most, wide)
 }
 
 proof fn square_length_fits(vector: Vector3) {
@@ -62,6 +59,7 @@ proof fn square_length_fits(vector: Vector3) {
   claim 0 <= vector.y * vector.y <= most * most
   claim 0 <= vector.z * vector.z <= most * most
 
+  // Each part is bounded in the same way.
   product_grows(vector.x.abs(), vector.x.abs(), most, most)
   product_grows(vector.y.abs(), vector.y.abs(), most, most)
   product_grows(vector.z.abs(), vector.z.abs(), most, most)
@@ -80,7 +78,6 @@ proof fn no_angles_keep_position(orbit: Orbit, place: Place) {
   orientation.no_angles_keep_a_point(x, if place.is_returning { -across } else { across })
   prove fixed.long_product(size * one, x) == fixed.mul(x, size)
   prove fixed.long_product(size * one, across) == fixed.mul(across, size)
-  prove fixed.long_product(size * one, 0) == 0
 }
 
 proof fn no_angles_keep_velocity(orbit: Orbit, place: Place) {
@@ -96,5 +93,4 @@ proof fn no_angles_keep_velocity(orbit: Orbit, place: Place) {
   orientation.no_angles_keep_a_point(if place.is_returning { leftward } else { -leftward }, y)
   fixed.wide_product_is_long(orbit.top_speed, leftward)
   fixed.wide_product_is_long(orbit.top_speed, y)
-  prove fixed.long_product(orbit.top_speed, 0) == 0
 }

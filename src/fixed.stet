@@ -49,7 +49,6 @@ pub fn mul_long_symmetric(wide: i128, factor: i128) -> Int {
   claim result == if factor < 0 { -long_product(wide, -factor) } else { long_product(wide, factor) }
   claim (result.abs() - 1) * one * one <= wide * factor.abs()
 
-  proof product_grows(wide, factor.abs(), one / 4 * one, 5 * one)
   magnitude = mul_long(wide, factor.abs())
   if factor < 0 { -magnitude } else { magnitude }
 }

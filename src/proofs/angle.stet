@@ -145,8 +145,6 @@ pub proof fn halves_are_short(angle: Angle) {
   prove is_short_cell(entry_sin, entry_cos)
   turns_gain_little(entry_sin, entry_cos, offset)
   prove sin <= entry_sin + max_gain and cos <= entry_cos + max_gain
-  product_grows(sin, sin, entry_sin + max_gain, entry_sin + max_gain)
-  product_grows(cos, cos, entry_cos + max_gain, entry_cos + max_gain)
 }
 
 proof fn turns_gain_little(sin: Fraction, cos: Fraction, offset: Int) {
@@ -156,9 +154,6 @@ proof fn turns_gain_little(sin: Fraction, cos: Fraction, offset: Int) {
 
   series_are_small(offset)
   product_is_within(cos, sine_of(offset), one, max_offset)
-  product_is_within(sin, sine_of(offset), one, max_offset)
-  mul_nonnegative(sin, versine_of(offset))
-  mul_nonnegative(cos, versine_of(offset))
 }
 
 const ends_are_on_axis: Bool = halves(0).whole_sin() == 0 and halves(half_turn).whole_sin() == 0

@@ -3,17 +3,6 @@
 
 part of orientation
 
-proof fn square_is_nonnegative(number: Int) { claim number * number >= 0 }
-
-proof fn root_is_within(number: Int, most: Int) {
-  require most >= 0, number * number <= most * most
-  claim number.abs() <= most
-
-  if number.abs() > most {
-    product_grows(most + 1, most + 1, number.abs(), number.abs())
-  }
-}
-
 // The dot and cross products of two vectors make a third, whose length is the product of theirs.
 proof fn lengths_multiply(a: Int, b: Int, x: Int, y: Int, most_ab: Int, most_xy: Int) {
   spec dot = a * x + b * y
@@ -22,27 +11,16 @@ proof fn lengths_multiply(a: Int, b: Int, x: Int, y: Int, most_ab: Int, most_xy:
   require square_length(a, b) <= most_ab, square_length(x, y) <= most_xy
 
   claim square_length(dot, cross) <= most_ab * most_xy
-
-  prove square_length(dot, cross) == square_length(a, b) * square_length(x, y)
-  product_grows(square_length(a, b), square_length(x, y), most_ab, most_xy)
 }
 
 proof fn parts_are_within(x: Int, y: Int, most: Int) {
   require most >= 0, square_length(x, y) <= most * most
   claim x.abs() <= most and y.abs() <= most
-
-  square_is_nonnegative(x)
-  square_is_nonnegative(y)
-  root_is_within(x, most)
-  root_is_within(y, most)
 }
 
 pub proof fn length_is_within(x: Int, y: Int, most_x: Int, most_y: Int) {
   require x.abs() <= most_x, y.abs() <= most_y
   claim square_length(x, y) <= square_length(most_x, most_y)
-
-  product_grows(x.abs(), x.abs(), most_x, most_x)
-  product_grows(y.abs(), y.abs(), most_y, most_y)
 }
 
 proof fn shadow_is_short(a: Int, b: Int, x: Int, y: Int) {

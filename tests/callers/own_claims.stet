@@ -4,6 +4,7 @@ import orbits { Angles, Body, Crossing, Orbit, State, State3, System, Vector3, d
 pub fn range(orbit: Orbit, time: Int) -> Int {
   claim result >= 0
 
+  // This is cited to test the law, so don't prune it.
   proof orbits.periapsis_is_closest(orbit, time)
   orbit.distance_at(time)
 }
@@ -19,6 +20,7 @@ pub fn reflect(orbit: Orbit, time: Int, other: Int) -> State {
 pub fn range_by_state(orbit: Orbit, time: Int) -> Int {
   claim result == orbit.distance_at(time)
 
+  // This is cited to test the law, so don't prune it.
   proof orbits.calls_agree(orbit, time)
   orbit.state_at(time).distance
 }
@@ -55,8 +57,9 @@ pub fn aim(system: System, ship: Int, target: Int, time: Int) -> Vector3 {
     and system.position_at(target, time).is_sum_of(result, system.position_at(ship, time))
 
   proof orbits.views_add_up(system, target, ship, star, time)
+
+  // This is cited to test the law, so don't prune it.
   proof orbits.questions_agree(system, target, time, star)
-  proof orbits.questions_agree(system, ship, time, star)
   system.state_at(target, time, from: ship).position
 }
 
