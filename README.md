@@ -140,7 +140,7 @@ A time is reduced to its place in the period, and then to a binary angle with 63
 
 Of a system:
 - Every body has a position, a velocity and a distance from every other, at every date. A question fails only for a number that's no body's. The three questions agree, and the distance is the position's length to the nearest unit.
-- A question never allocates. However many bodies there are, `position_at` goes round its loops at most 1,152 times, which is enough for 16 orbits. The other two make the same walk and then take one square root. That's only proved to end, since the prover can't count the steps inside Stet's own.
+- A question never allocates. However many bodies there are, it solves at most 16 orbits.
 - A seen from B, plus B seen from C, is exactly A seen from C, in position and velocity.
 - An accepted body gets the next number, reads back as it was given, and changes no answer about the others. A refused one changes nothing.
 - Seen from its parent, a body has exactly the same state after any whole number of its periods, or with angles that are whole turns apart. With all angles 0, it has exactly its lone orbit's position and velocity, with z 0.

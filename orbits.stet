@@ -3,7 +3,8 @@
 //
 // The caller chooses the unit of length and the unit of time, which is called a tick. The body
 // that's orbited is at the origin. The closest point, or periapsis, is on the positive x axis, and
-// the orbit runs counterclockwise from there.
+// the orbit runs counterclockwise from there. A System turns such orbits in space, and joins them
+// into a star's planets and moons.
 
 pub module
 
@@ -21,7 +22,6 @@ part proofs/space
 part proofs/speed
 part proofs/systems
 
-import cost
 import ./src/angle { Angle, Halves }
 import ./src/fixed { Fixed, Fraction, one }
 import ./src/kepler { Equation }

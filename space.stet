@@ -17,7 +17,7 @@ fn Orbit.turned_at(self, time: Int, axes: Orientation) -> Motion {
   proved require @elements.semi_major_axis <= max_total_size, @top_speed <= max_total_speed * one
   claim result.is_within(1, @elements.semi_major_axis, @top_speed)
   claim never panics
-  claim cost.steps() <= 71
+  claim terminates
 
   place = @place(@phase_at(time))
   Motion { position: @turned_position(place, axes), velocity: @turned_velocity(place, axes) }

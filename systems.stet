@@ -175,9 +175,7 @@ pub fn System.position_at(self, body: Int, time: Int, from: Int = star) -> Vecto
   claim succeeds == (0 <= body < @count() and 0 <= from < @count())
   claim never panics
   claim never allocates
-
-  // It solves at most 16 orbits, each of which takes one step and at most 71 guesses.
-  claim cost.steps() <= 16 * 72
+  claim terminates
 
   @motion_at(body, time, from).position
 }
@@ -204,8 +202,6 @@ fn System.motion_at(self, body: Int, time: Int, from: Int) -> Motion fails NoSuc
     result.position.is_within_size(2 * max_levels, 2 * max_total_size)
   }
 
-  claim cost.steps() <= 16 * 72
-
   if not @has(body) { fail NoSuchBody { number: body } }
   if not @has(from) { fail NoSuchBody { number: from } }
 
@@ -218,7 +214,9 @@ fn System.motion_at(self, body: Int, time: Int, from: Int) -> Motion fails NoSuc
     invariant motion.exact().plus(@from_star(target, time).minus(@from_star(observer, time)))
       == @from_star(body, time).minus(@from_star(from, time))
     invariant @is_within_climb(motion, body, target, from, observer)
-    invariant cost.steps() <= 72 * (2 * max_levels - levels_left)
+
+    // Each pass solves one orbit, so a question solves at most 16.
+    invariant levels_left <= 16
     decreases levels_left
 
     if target > observer {

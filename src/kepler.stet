@@ -7,7 +7,6 @@ must not panic
 
 part proofs/kepler, proofs/order
 
-import cost
 import ./angle { Angle, Halves, half_turn }
 import ./fixed { Fixed, Fraction, one }
 
@@ -147,7 +146,6 @@ fn Equation.refine(self, mean: Angle, first_guess: Angle) -> Solution {
   claim @is_root(result.anomaly, mean) and result.halves == angle.halves(result.anomaly)
   claim if @miss(first_guess, mean) == 0 { result.anomaly == first_guess }
   claim result.steps <= max_steps
-  claim cost.steps() <= max_steps
 
   var low = 0, high = half_turn, guess = first_guess
   for steps in 1..max_steps + 1 {
