@@ -1,7 +1,9 @@
 # Notes
 
 ## Open questions about the spec
-None.
+The ticket for changing a body lists its refusals only for the body itself. Two other kinds of change would break rule 7, so they're refused too. Are these the refusals that the owner wants?
+- A new parent that is the body itself, or goes with it, would cut the body off from the star. That's refused as `:cycle`, right after the body's number is checked, since such a body has no place to be judged in.
+- A change can fit the body, and yet take something that goes with it past the limit on depth, size or speed. Those limits are what bound a question's work and keep its answer in an Int. That's refused as `:carried`, and only if none of the ticket's reasons applies.
 
 ## Rules that must always hold
 1. After any whole number of its periods, a body has exactly the same position, velocity and distance. In a system, that's as seen from its parent.
@@ -10,12 +12,17 @@ None.
 4. No question takes more than a fixed amount of work, and the solver never stops short of an answer. A Newton step that leaves the bracket is replaced by halving.
 5. An unsupported orbit is refused when it's made, and an orbit that was accepted has a position at every date.
 6. The next crossing is in the future, agrees with the distances that the game sees, and skips no earlier one.
-7. In an accepted system, every body has a position, a velocity and a distance from every other at every date. The three questions agree, allocate nothing, and have a limit on their work that doesn't depend on the number of bodies.
+7. In an accepted system, every body has a position, a velocity and a distance from every other at every date. The three questions agree, allocate nothing, and have a limit on their work that doesn't depend on the number of bodies. That's so after any changes too.
 8. A seen from B, plus B seen from C, is exactly A seen from C, in position and velocity.
 9. Adding a body changes no answer about the others. A refused body changes nothing and uses no number.
 10. Seen from its parent, each part of a body's position and velocity is within half a unit of the truth, plus four times what a lone orbit's arithmetic may add. With all angles 0, they're exactly the lone orbit's, with z 0.
 11. Angles that are whole turns apart give exactly the same answers.
 12. A distance in a system is the position's length, rounded to the nearest unit.
+13. Seen from its new parent, a changed body has exactly the state of a body that was added with that orbit and those angles.
+14. A change alters no answer between two bodies unless one of them is the changed body or goes with it. What goes with it keeps its own parent, orbit and angles.
+15. A refused change changes nothing.
+16. A body is added or changed by the system as it then is, and never by what it was before a change.
+17. Changing a body that nothing goes round costs about what adding one does, however many bodies there are.
 
 ## Other rules
 - Crossings are judged at whole ticks, by the rounded distance. The closest point always falls on a tick, so no close pass is missed. With an odd period the farthest point falls between two ticks, and a distance that's only exceeded between them isn't crossed.
@@ -27,3 +34,5 @@ None.
 - If several elements are out of range, the refusal names the first in README.md's table.
 - Reading back the star gives none, since it has no parent, orbit or angles. Reading back a number that's no body's fails, as a question does.
 - If neither number in a question is a body's, the failure names the one that was asked about, and not the one that it's seen from.
+- A change replaces all three angles, so any that are left out become 0, and don't keep their old values.
+- A system's velocity ticks never change, even if body 1 is the only body that was added.
