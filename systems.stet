@@ -190,8 +190,8 @@ pub fn System.distance_at(self, body: Int, time: Int, from: Int = star) -> Int f
   @position_at(body, time, from).length()
 }
 
-// Climbs from both bodies until they meet, since the orbits above that would cancel. A parent has a
-// lower number than its moons, so the higher number is never an ancestor of the other.
+// Climbs from both bodies until they meet, since the orbits above that would cancel. The deeper one
+// is never an ancestor of the other, so it climbs first.
 fn System.motion_at(self, body: Int, time: Int, from: Int) -> Motion fails NoSuchBody {
   claim succeeds == (@has(body) and @has(from))
   claim if succeeds {
@@ -207,8 +207,7 @@ fn System.motion_at(self, body: Int, time: Int, from: Int) -> Motion fails NoSuc
 
   var motion = at_rest, target = body, observer = from
   while target != observer {
-    spec levels_left =
-      totals_in(@satellites, target).levels + totals_in(@satellites, observer).levels
+    spec levels_left = @level_of(target) + @level_of(observer)
 
     invariant @has(target) and @has(observer)
     invariant motion.exact().plus(@from_star(target, time).minus(@from_star(observer, time)))
@@ -219,7 +218,7 @@ fn System.motion_at(self, body: Int, time: Int, from: Int) -> Motion fails NoSuc
     invariant levels_left <= 16
     decreases levels_left
 
-    if target > observer {
+    if @level_of(target) >= @level_of(observer) {
       motion = motion.plus(@satellites[target - 1].motion_at(time))
       target = @satellites[target - 1].body.parent
     } else {
@@ -235,6 +234,12 @@ fn System.motion_at(self, body: Int, time: Int, from: Int) -> Motion fails NoSuc
 fn Satellite.motion_at(self, time: Int) -> Motion { @body.orbit.turned_at(time, @orientation) }
 
 fn System.has(self, number: Int) -> Bool { 0 <= number < @count() }
+
+fn System.level_of(self, number: Int) -> Int {
+  proved require @has(number)
+
+  totals_in(@satellites, number).levels
+}
 
 fn System.shares_velocity_ticks(self, orbit: Orbit) -> Bool {
   first = @satellites.first() else return true
