@@ -12,6 +12,7 @@ must not panic
 must terminate
 must be proved
 
+part changes
 part crossing
 part laws
 part space
@@ -25,6 +26,7 @@ part proofs/systems
 import ./src/angle { Angle, Halves }
 import ./src/fixed { Fixed, Fraction, one }
 import ./src/kepler { Equation }
+import ./src/moons { Moons }
 import ./src/orientation { Orientation }
 
 // The eccentricity 1, in the billionths that Elements uses.

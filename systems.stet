@@ -22,7 +22,7 @@ pub const max_total_speed = 1 << 60
 // about x by `inclination`, and then about z by `ascending_node`. All bodies share the same axes.
 pub data Angles { inclination: Int = 0, ascending_node: Int = 0, periapsis_argument: Int = 0 }
 
-// What a caller said about a body when it was added.
+// What a caller said about a body when it was added, or last changed.
 pub data Body { parent: Int, orbit: Orbit, angles: Angles }
 
 // Why a body wasn't added.
@@ -56,9 +56,9 @@ type Satellite { body: Body, orientation: Orientation, totals: Totals }
   claim @body.orbit.top_speed <= @totals.speed <= max_total_speed * one
 
 // The star has no entry, so body n is at index n - 1.
-pub type System { satellites: List<Satellite> }
-  claim every index, satellite in @satellites {
-    0 <= satellite.body.parent <= index
+pub type System { satellites: List<Satellite>, moons: Moons }
+  claim every satellite in @satellites {
+    0 <= satellite.body.parent <= @satellites.size
       and satellite.is_below(totals_in(@satellites, satellite.body.parent))
   }
 
@@ -66,13 +66,13 @@ pub type System { satellites: List<Satellite> }
 pub fn System.new() -> System {
   claim result.count() == 1
 
-  System { satellites: [] }
+  System { satellites: [], moons: Moons() }
 }
 
 // How many bodies there are, including the star.
 pub fn System.count(self) -> Int { @satellites.size + 1 }
 
-// What an added body was given, or none for the star.
+// What a body was last given, or none for the star.
 pub fn System.body(self, number: Int) -> Body? fails NoSuchBody {
   claim succeeds == (0 <= number < @count())
   claim if succeeds { (result is none) == (number == 0) }
@@ -99,22 +99,24 @@ pub fn System.add(edit self, parent: Int, orbit: Orbit, angles: Angles = Angles 
   claim never panics
   claim terminates
 
+  @satellites.push(@satellite_for(parent, orbit, angles))
+  @moons.add(parent)
+  @satellites.size
+}
+
+// The entry for a body in this place, if it fits there.
+fn System.satellite_for(self, parent: Int, orbit: Orbit, angles: Angles) -> Satellite
+    fails Refused {
   if not @has(parent) { fail :parent }
 
   proof totals_are_true(self, parent)
   totals = totals_in(@satellites, parent).plus(orbit)
-  if totals.levels > max_levels { fail :depth }
+  if totals.is_too_deep() { fail :depth }
   if not @shares_velocity_ticks(orbit) { fail :velocity_ticks }
-  if totals.size > max_total_size { fail :size }
-  if totals.speed > i128(max_total_speed) * one { fail :speed }
+  if totals.is_too_large() { fail :size }
+  if totals.is_too_fast() { fail :speed }
 
-  @satellites.push(Satellite {
-    body: Body { parent, orbit, angles },
-    orientation: angles.orientation(),
-    totals,
-  })
-
-  @satellites.size
+  Satellite { body: Body { parent, orbit, angles }, orientation: angles.orientation(), totals }
 }
 
 // README.md's refusals in the order of its table.
@@ -136,7 +138,7 @@ spec fn System.first_refusal(self, parent: Int, orbit: Orbit) -> Refused? {
 // The orbits that lead from the star down to a body.
 spec fn System.lineage(self, number: Int) -> [Orbit] {
   require 0 <= number < @count()
-  decreases number
+  decreases @level_of(number)
 
   if number == 0 { return [] }
   body = @satellites[number - 1].body
@@ -146,7 +148,7 @@ spec fn System.lineage(self, number: Int) -> [Orbit] {
 spec fn total_size(chain: [Orbit]) -> Int { chain.sum(orbit => orbit.elements.semi_major_axis) }
 spec fn total_speed(chain: [Orbit]) -> Int { chain.sum(orbit => orbit.top_speed) }
 
-// This body was added, and was given this number.
+// The body with this number was last given this parent, orbit and angles.
 pub spec fn System.holds(self, number: Int, body: Body) -> Bool {
   0 < number < @count() and identical(@satellites[number - 1].body, body)
 }
@@ -263,3 +265,7 @@ fn Totals.plus(self, orbit: Orbit) -> Totals {
     speed: @speed + orbit.top_speed,
   }
 }
+
+fn Totals.is_too_deep(self) -> Bool { @levels > max_levels }
+fn Totals.is_too_large(self) -> Bool { @size > max_total_size }
+fn Totals.is_too_fast(self) -> Bool { @speed > i128(max_total_speed) * one }

@@ -13,7 +13,7 @@ proof fn totals_are_true(system: System, number: Int) {
   spec chain = system.lineage(number)
 
   require 0 <= number < system.count()
-  decreases number
+  decreases system.level_of(number)
 
   claim totals.levels == chain.size
   claim totals.size == total_size(chain) and totals.speed == total_speed(chain)
@@ -77,7 +77,7 @@ spec fn ExactMotion.minus(self, other: ExactMotion) -> ExactMotion {
 // The sum of the turned orbits that lead from the star down to a body.
 spec fn System.from_star(self, number: Int, time: Time) -> ExactMotion {
   require 0 <= number < @count()
-  decreases number
+  decreases @level_of(number)
 
   if number == 0 {
     return ExactMotion { position: ExactVector {}, velocity: ExactVector {} }
@@ -89,7 +89,7 @@ spec fn System.from_star(self, number: Int, time: Time) -> ExactMotion {
 
 proof fn paths_are_kept(system: System, earlier: System, number: Int, time: Time) {
   require system.extends(earlier), 0 <= number < earlier.count()
-  decreases number
+  decreases earlier.level_of(number)
   claim system.from_star(number, time) == earlier.from_star(number, time)
 
   if number > 0 {

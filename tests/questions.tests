@@ -1,15 +1,5 @@
 import orbits { Angles, Elements, NoSuchBody, Orbit, System, Vector3, star }
-import ./samples { circle, degrees, small_circle, widest }
-
-fn written(vector: Vector3) -> Text { "({vector.x}, {vector.y}, {vector.z})" }
-
-// Writes out the position, velocity and distance, and checks that the three questions agree.
-fn seen(system: System, body: Int, time: Int, from: Int = star) -> Text {
-  state = system.state_at(body, time, from)
-  expect system.position_at(body, time, from) == state.position
-  expect system.distance_at(body, time, from) == state.distance
-  "{written(state.position)}, {written(state.velocity)}, {state.distance}"
-}
+import ./samples { circle, degrees, seen, small_circle, widest }
 
 fn polar_planet() -> System {
   var system = System()

@@ -1,6 +1,6 @@
 // Orbits for the tests to try.
 import math { tau }
-import orbits { Angles, Elements, Orbit, System, degree, star }
+import orbits { Angles, Elements, Orbit, System, Vector3, degree, star }
 
 // In meters and milliseconds.
 pub const earth = Elements {
@@ -23,6 +23,8 @@ pub fn circle(semi_major_axis: Int, period: Int) -> Orbit {
 }
 
 pub fn small_circle() -> Orbit { circle(1_000, 40) }
+
+pub fn large_circle() -> Orbit { circle(1_000_000, 400) }
 
 pub fn degrees(inclination: Int, node: Int, argument: Int) -> Angles {
   Angles {
@@ -136,4 +138,14 @@ pub fn with_planet(elements: Elements, angles: Angles) -> System {
   var system = System()
   _ = system.add(star, Orbit(elements), angles)
   system
+}
+
+fn written(vector: Vector3) -> Text { "({vector.x}, {vector.y}, {vector.z})" }
+
+// Writes out the position, velocity and distance, and checks that the three questions agree.
+pub fn seen(system: System, body: Int, time: Int, from: Int = star) -> Text {
+  state = system.state_at(body, time, from)
+  expect system.position_at(body, time, from) == state.position
+  expect system.distance_at(body, time, from) == state.distance
+  "{written(state.position)}, {written(state.velocity)}, {state.distance}"
 }
