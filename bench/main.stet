@@ -26,6 +26,7 @@ fn main() {
   }
 
   for chains in [2, 100_000] { time_system(chains, times) }
+  for ships in [16, 1_000_000] { time_fleet(ships) }
 }
 
 // Each chain has eight levels, so bodies 8 and 16 have the most orbits between them that any can.
@@ -48,3 +49,37 @@ fn time_system(chains: Int, times: [Int]) {
 
   Console.print("a system of {system.count()} bodies\n{report.text()}")
 }
+
+// Every ship goes round one of two planets, so each has a great many siblings. Body 3 has a probe.
+fn time_fleet(ships: Int) {
+  orbit = Orbit(Elements { semi_major_axis: 1 << 42, eccentricity: 16_708_600, period: 1 << 41 })
+  var system = System()
+  for parent in [star, star, 1, 3] { _ = system.add(parent, orbit) }
+  for _ in 0..ships { _ = system.add(1, orbit) }
+
+  var rng = random.new(1)
+  burns = timing.inputs(List.filled_by(4_096, _ => Burn {
+    ship: 5 + rng.below(ships),
+    planet: 1 + rng.below(2),
+    angles: Angles { inclination: rng.below(1 << 38), periapsis_argument: rng.below(1 << 38) },
+  }))
+
+  // Additions have a system of their own, so that the fleet keeps its size.
+  var growing = copy system
+  report = timing.run(timing.Options { time_per_case: 100ms }, (edit bench) => {
+    bench.time("add", burns, burn => growing.add(burn.planet, orbit, burn.angles))
+    bench.time("change, a lone ship", burns, burn => {
+      system.change(burn.ship, burn.planet, orbit, burn.angles)
+      system.count()
+    })
+
+    bench.time("change, with a probe", burns, burn => {
+      system.change(3, burn.planet, orbit, burn.angles)
+      system.count()
+    })
+  })
+
+  Console.print("a fleet of {ships} ships\n{report.text()}")
+}
+
+data Burn { ship: Int, planet: Int, angles: Angles }
