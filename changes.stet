@@ -28,6 +28,12 @@ ChangeRefused is Shown {
 // and the work depends only on how many bodies that is.
 pub fn System.change(edit self, number: Int, parent: Int, orbit: Orbit, angles: Angles = Angles {})
     fails ChangeRefused {
+  claim if fails { identical(self, old self) }
+  claim if succeeds { @holds(number, Body { parent, orbit, angles }) }
+  claim @differs_only_in(number, old self)
+  claim never panics
+  claim terminates
+
   if number == star or not @has(number) { fail :number }
 
   carried = @carried_by(number)
@@ -40,17 +46,59 @@ pub fn System.change(edit self, number: Int, parent: Int, orbit: Orbit, angles: 
   if shifted.any(totals => totals.is_too_large()) { fail :carried(:size) }
   if shifted.any(totals => totals.is_too_fast()) { fail :carried(:speed) }
 
-  for index, moon in carried { @satellites[moon - 1].totals = shifted[index] }
-  @satellites[number - 1] = changed
+  spec earlier = self
   @moons.move(number, parent)
+  for index, moon in carried {
+    invariant are_shifted(@satellites, earlier.satellites, carried[..index], before, changed.totals)
+
+    @satellites[moon - 1].totals = shifted[index]
+  }
+
+  spec with_old_body = @satellites
+  @satellites[number - 1] = changed
+  proof totals_stay_true(earlier, with_old_body, @satellites, carried, number, changed)
+}
+
+// Whether a body is the one with this number, or goes round it at any remove.
+pub spec fn System.goes_with(self, body: Int, number: Int) -> Bool {
+  require 0 <= body < @count()
+  decreases @level_of(body)
+
+  body == number or (body != 0 and @goes_with(@satellites[body - 1].body.parent, number))
+}
+
+// It has just the bodies of the earlier system, and all but this one are as they were.
+pub spec fn System.differs_only_in(self, number: Int, earlier: System) -> Bool {
+  @count() == earlier.count() and every index, satellite in earlier.satellites {
+    index + 1 == number or identical(@satellites[index].body, satellite.body)
+  }
 }
 
 // A body's moons, and their moons, and so on.
 fn System.carried_by(self, number: Int) -> List<Int> {
+  proved require 0 < number < @count()
+  claim @are_all_below(number, result)
+  claim terminates
+
   var found = List<Int>(), generation = @moons.of([number])
+  spec var level = @level_of(number) + 1
   while not generation.is_empty() {
+    invariant every body in found { @has_totals_below(body, number) }
+    invariant every body in generation {
+      @has_totals_below(body, number) and @level_of(body) == level
+    }
+
+    invariant every index, satellite in @satellites {
+      (found.has(index + 1) or generation.has(index + 1))
+        == (satellite.body.parent == number or found.has(satellite.body.parent))
+    }
+
+    invariant level <= max_levels + 1
+    decreases max_levels + 1 - level
+
     found.extend(generation)
     generation = @moons.of(generation)
+    spec level += 1
   }
 
   found
@@ -58,6 +106,8 @@ fn System.carried_by(self, number: Int) -> List<Int> {
 
 // What a body's totals become when an ancestor's change.
 fn Totals.shifted(self, before: Totals, after: Totals) -> Totals {
+  proved require @is_within_limits(), before.is_within_limits(), after.is_within_limits()
+
   Totals {
     levels: @levels - before.levels + after.levels,
     size: @size - before.size + after.size,

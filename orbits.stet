@@ -17,6 +17,7 @@ part crossing
 part laws
 part space
 part systems
+part proofs/changes
 part proofs/crossing
 part proofs/phase
 part proofs/space

@@ -61,6 +61,10 @@ pub type System { satellites: List<Satellite>, moons: Moons }
     0 <= satellite.body.parent <= @satellites.size
       and satellite.is_below(totals_in(@satellites, satellite.body.parent))
   }
+  claim @moons.count() == @satellites.size + 1
+  claim every index, satellite in @satellites {
+    @moons.parent_of(index + 1) == satellite.body.parent
+  }
 
 // A system that has only its star.
 pub fn System.new() -> System {
@@ -107,6 +111,17 @@ pub fn System.add(edit self, parent: Int, orbit: Orbit, angles: Angles = Angles 
 // The entry for a body in this place, if it fits there.
 fn System.satellite_for(self, parent: Int, orbit: Orbit, angles: Angles) -> Satellite
     fails Refused {
+  claim match @first_refusal(parent, orbit) {
+    some(first) => fails reason and reason == first
+    none => succeeds
+  }
+
+  claim if succeeds {
+    @has(parent)
+      and identical(result.body, Body { parent, orbit, angles })
+      and result.is_below(totals_in(@satellites, parent))
+  }
+
   if not @has(parent) { fail :parent }
 
   proof totals_are_true(self, parent)
