@@ -28,6 +28,11 @@ ChangeRefused is Shown {
 // and the work depends only on how many bodies that is.
 pub fn System.change(edit self, number: Int, parent: Int, orbit: Orbit, angles: Angles = Angles {})
     fails ChangeRefused {
+  claim match (old self).first_change_refusal(number, parent, orbit) {
+    some(first) => fails reason and reason == first
+    none => succeeds
+  }
+
   claim if fails { identical(self, old self) }
   claim if succeeds { @holds(number, Body { parent, orbit, angles }) }
   claim @differs_only_in(number, old self)
@@ -37,11 +42,13 @@ pub fn System.change(edit self, number: Int, parent: Int, orbit: Orbit, angles: 
   if number == star or not @has(number) { fail :number }
 
   carried = @carried_by(number)
+  proof carried_go_with(self, number, carried)
   if parent == number or carried.has(parent) { fail :cycle }
 
   changed = @satellite_for(parent, orbit, angles) catch reason { fail :place(reason) }
   before = totals_in(@satellites, number)
   shifted = carried.map(moon => totals_in(@satellites, moon).shifted(before, changed.totals))
+  proof shifted_totals_are_true(self, number, carried, shifted, changed)
   if shifted.any(totals => totals.is_too_deep()) { fail :carried(:depth) }
   if shifted.any(totals => totals.is_too_large()) { fail :carried(:size) }
   if shifted.any(totals => totals.is_too_fast()) { fail :carried(:speed) }
@@ -57,6 +64,52 @@ pub fn System.change(edit self, number: Int, parent: Int, orbit: Orbit, angles: 
   spec with_old_body = @satellites
   @satellites[number - 1] = changed
   proof totals_stay_true(earlier, with_old_body, @satellites, carried, number, changed)
+}
+
+// README.md's refusals of a change, in the order of its table.
+spec fn System.first_change_refusal(
+  self,
+  number: Int,
+  parent: Int,
+  orbit: Orbit,
+) -> ChangeRefused? {
+  if number <= 0 or number >= @count() { return :number }
+  if 0 <= parent < @count() and @goes_with(parent, number) { return :cycle }
+  if @first_refusal(parent, orbit) is some(reason) { return :place(reason) }
+
+  top = @lineage(parent) + [orbit]
+  if @would_carry_past(:depth, number, top) { return :carried(:depth) }
+  if @would_carry_past(:size, number, top) { return :carried(:size) }
+  if @would_carry_past(:speed, number, top) { return :carried(:speed) }
+  none
+}
+
+spec fn System.would_carry_past(self, limit: Refused, number: Int, top: [Orbit]) -> Bool {
+  any body in 1..@count() {
+    body != number
+      and @goes_with(body, number)
+      and is_past(limit, @lineage_after(body, number, top))
+  }
+}
+
+spec fn is_past(limit: Refused, chain: [Orbit]) -> Bool {
+  match limit {
+    :depth => chain.size > 8
+    :size => total_size(chain) > 1 << 60
+    :speed => total_speed(chain) > (1 << 60) * one
+    :parent | :velocity_ticks => false
+  }
+}
+
+// The orbits that would lead from the star down to a body, if `top` led down to body `number`.
+spec fn System.lineage_after(self, body: Int, number: Int, top: [Orbit]) -> [Orbit] {
+  require 0 <= body < @count()
+  decreases @level_of(body)
+
+  if body == number { return top }
+  if body == 0 { return [] }
+  given = @satellites[body - 1].body
+  @lineage_after(given.parent, number, top) + [given.orbit]
 }
 
 // Whether a body is the one with this number, or goes round it at any remove.

@@ -85,3 +85,80 @@ proof fn totals_stay_true(
       and satellite.is_below(totals_in(later, satellite.body.parent))
   }
 }
+
+proof fn carried_go_with(system: System, number: Int, carried: [Int]) {
+  require 0 < number < system.count(), system.are_all_below(number, carried)
+
+  claim every body in 0..system.count() {
+    system.goes_with(body, number) == (body == number or carried.has(body))
+  } by {
+    carried_body_goes_with(system, number, carried, body)
+  }
+}
+
+proof fn carried_body_goes_with(system: System, number: Int, carried: [Int], body: Int) {
+  require 0 < number < system.count(), system.are_all_below(number, carried)
+  require 0 <= body < system.count()
+  decreases system.level_of(body)
+
+  claim system.goes_with(body, number) == (body == number or carried.has(body))
+
+  if body > 0 {
+    carried_body_goes_with(system, number, carried, system.satellites[body - 1].body.parent)
+  }
+}
+
+proof fn lineage_is_shifted(system: System, body: Int, number: Int, top: [Orbit]) {
+  spec chain = system.lineage_after(body, number, top)
+  spec totals = totals_in(system.satellites, body)
+  spec before = totals_in(system.satellites, number)
+
+  require 0 < number < system.count(), 0 <= body < system.count(), system.goes_with(body, number)
+  decreases system.level_of(body)
+
+  claim chain.size == totals.levels - before.levels + top.size
+  claim total_size(chain) == totals.size - before.size + total_size(top)
+  claim total_speed(chain) == totals.speed - before.speed + total_speed(top)
+
+  if body != number {
+    lineage_is_shifted(system, system.satellites[body - 1].body.parent, number, top)
+  }
+}
+
+spec fn Totals.are_of(self, chain: [Orbit]) -> Bool {
+  @levels == chain.size and @size == total_size(chain) and @speed == total_speed(chain)
+}
+
+proof fn shifted_totals_are_true(
+  system: System,
+  number: Int,
+  carried: [Int],
+  shifted: [Totals],
+  changed: Satellite,
+) {
+  spec top = system.lineage(changed.body.parent) + [changed.body.orbit]
+  spec before = totals_in(system.satellites, number)
+
+  require 0 < number < system.count(), 0 <= changed.body.parent < system.count()
+  require changed.is_below(totals_in(system.satellites, changed.body.parent))
+  require shifted.size == carried.size
+  require system.are_all_below(number, carried)
+  require every index, body in carried {
+    shifted[index].is_shifted(totals_in(system.satellites, body), before, changed.totals)
+  }
+
+  claim system.would_carry_past(:depth, number, top) == shifted.any(totals => totals.is_too_deep())
+  claim system.would_carry_past(:size, number, top) == shifted.any(totals => totals.is_too_large())
+  claim system.would_carry_past(:speed, number, top) == shifted.any(totals => totals.is_too_fast())
+
+  totals_are_true(system, changed.body.parent)
+  carried_go_with(system, number, carried)
+  prove changed.totals.are_of(top)
+  prove every index, body in carried {
+    body != number
+      and system.goes_with(body, number)
+      and shifted[index].are_of(system.lineage_after(body, number, top))
+  } by {
+    lineage_is_shifted(system, body, number, top)
+  }
+}
