@@ -83,6 +83,48 @@ pub proof fn adding_changes_no_answer(
   paths_are_kept(system, earlier, from, time)
 }
 
+// System.change claims that a system differs from what it was only in the changed body. That alters
+// no answer between two bodies that both stay behind, or that both go with it.
+pub proof fn changing_keeps_other_answers(
+  system: System,
+  earlier: System,
+  number: Int,
+  body: Int,
+  time: Time,
+  from: Int,
+) {
+  require system.differs_only_in(number, earlier)
+  require 0 <= body < earlier.count(), 0 <= from < earlier.count()
+  require earlier.goes_with(body, number) == earlier.goes_with(from, number)
+
+  claim system.state_at(body, time, from) == earlier.state_at(body, time, from)
+
+  paths_shift_together(system, earlier, number, body, time)
+  paths_shift_together(system, earlier, number, from, time)
+}
+
+// Seen from its parent, a body's state depends only on its orbit and angles. Both System.add and
+// System.change claim `holds`, so a changed body looks exactly like one that was added, in any
+// system.
+pub proof fn history_leaves_no_trace(
+  system: System,
+  number: Int,
+  body: Body,
+  other_system: System,
+  other: Int,
+  twin: Body,
+  time: Time,
+) {
+  require system.holds(number, body), other_system.holds(other, twin)
+  require identical(body.orbit, twin.orbit), body.angles == twin.angles
+
+  claim system.state_at(number, time, body.parent)
+    == other_system.state_at(other, time, twin.parent)
+
+  parent_sees_one_orbit(system, number, body, time)
+  parent_sees_one_orbit(other_system, other, twin, time)
+}
+
 // Seen from its parent, a body has exactly the same state after any whole number of its periods.
 pub proof fn periods_repeat_from_parent(
   system: System,

@@ -235,6 +235,9 @@ fn System.motion_at(self, body: Int, time: Int, from: Int) -> Motion fails NoSuc
     invariant levels_left <= 16
     decreases levels_left
 
+    // A game's proof that a question never panics needs this step, though the package's doesn't.
+    prove motion.is_within(2 * max_levels, 2 * max_total_size, 2 * max_total_speed * one)
+
     if @level_of(target) >= @level_of(observer) {
       motion = motion.plus(@satellites[target - 1].motion_at(time))
       target = @satellites[target - 1].body.parent

@@ -162,3 +162,21 @@ proof fn shifted_totals_are_true(
     lineage_is_shifted(system, body, number, top)
   }
 }
+
+// Whatever goes with the changed body is moved by just as much as it is, and the rest not at all.
+proof fn paths_shift_together(system: System, earlier: System, number: Int, body: Int, time: Time) {
+  require system.differs_only_in(number, earlier), 0 <= body < earlier.count()
+  decreases earlier.level_of(body)
+
+  claim if earlier.goes_with(body, number) {
+    0 <= number < earlier.count()
+      and system.from_star(body, time).minus(system.from_star(number, time))
+        == earlier.from_star(body, time).minus(earlier.from_star(number, time))
+  } else {
+    system.from_star(body, time) == earlier.from_star(body, time)
+  }
+
+  if body > 0 and body != number {
+    paths_shift_together(system, earlier, number, earlier.satellites[body - 1].body.parent, time)
+  }
+}

@@ -32,6 +32,13 @@ pub fn discover(edit system: System, parent: Int, orbit: Orbit, angles: Angles) 
   system.add(parent, orbit, angles)
 }
 
+pub fn burn(edit system: System, ship: Int, parent: Int, orbit: Orbit, angles: Angles) {
+  claim never panics
+  claim terminates
+
+  system.change(ship, parent, orbit, angles)
+}
+
 pub fn look_up(system: System, number: Int) -> (Int, Body?) {
   claim never panics
   claim terminates
@@ -61,6 +68,7 @@ fn main() {
 
   var system = System()
   _ = discover(edit system, number, orbit, Angles { inclination: number })
+  burn(edit system, number, number, orbit, Angles { inclination: number })
   _ = look_up(system, number)
   _ = observe(system, number, number, number)
 }

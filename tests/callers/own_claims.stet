@@ -86,6 +86,48 @@ pub fn laps_in_the_plane(edit system: System, parent: Int, orbit: Orbit) -> Bool
     and system.state_at(number, orbit.elements.period, from: parent) == start
 }
 
+pub fn burn_leaves_base(
+  edit system: System,
+  ship: Int,
+  base: Int,
+  orbit: Orbit,
+  time: Int,
+) -> Bool {
+  proved require 0 <= base < system.count(), not system.goes_with(base, ship)
+  claim if succeeds { result }
+
+  spec earlier = system
+  before = system.state_at(base, time)
+  system.change(ship, base, orbit)
+  proof orbits.changing_keeps_other_answers(system, earlier, ship, base, time, star)
+  system.state_at(base, time) == before
+}
+
+pub fn burn_matches_plan(
+  edit system: System,
+  ship: Int,
+  base: Int,
+  orbit: Orbit,
+  time: Int,
+) -> Bool {
+  claim if succeeds { result }
+
+  var plan = System()
+  planned = plan.add(star, orbit)
+  system.change(ship, base, orbit)
+  spec body = Body { parent: base, orbit, angles: Angles {} }
+  proof orbits.history_leaves_no_trace(
+    system,
+    ship,
+    body,
+    plan,
+    planned,
+    Body { ..body, parent: star },
+    time,
+  )
+  system.state_at(ship, time, from: base) == plan.state_at(planned, time)
+}
+
 pub proof fn twins_meet(system: System, first: Body, second: Body, time: Int) {
   require system.holds(1, first), system.holds(2, second), identical(first.orbit, second.orbit)
   require first.parent == star, first.angles == Angles {}
