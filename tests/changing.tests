@@ -142,3 +142,18 @@ test "each refusal of a change says what was wrong" {
       + "a body must be at most 8 levels below the star",
   ]
 }
+
+// If a change looked at every body, or at a ship's siblings, this would run out of time.
+test "each ship of a large fleet can burn, and a planet can take them all along" {
+  var system = System()
+  orbit = small_circle()
+  for _ in 0..2 { _ = system.add(star, orbit) }
+  ships = 200_000
+  for _ in 0..ships { _ = system.add(1, orbit) }
+
+  // This step is prime, so every ship has a turn.
+  for turn in 0..ships { system.change(3 + turn * 7_919 % ships, 2, orbit) }
+
+  system.change(2, 1, large_circle())
+  for ship in 3..system.count() by 1_000 { expect system.position_at(ship, 0).x == 1_002_000 }
+}
