@@ -1,5 +1,5 @@
 # orbits
-Solves Kepler's equation in whole numbers, so that a space game can jump to any date and get identical positions on every machine. Nothing is stepped forward, so nothing drifts, and a date a billion years off costs the same as tomorrow. It has lone orbits in a plane, and whole systems with tilted orbits and moons.
+Solves Kepler's equation in whole numbers, so that a space game can jump to any date and get identical positions on every machine. Nothing is stepped forward, so nothing drifts, and a date a billion years off costs the same as tomorrow. It has lone orbits in a plane, and whole systems with tilted orbits, moons and ships that change orbit.
 
 Add it to a program with `stet add PATH/TO/orbits studio/orbits`.
 
@@ -100,8 +100,9 @@ The flat orbit is turned about z by `periapsis_argument`, then about x by `incli
 |-|-|
 | `System()` | A system with only its star |
 | `add(parent, orbit, angles)` | The new body's number, or the failure `Refused`. The angles may be left out |
+| `change(number, parent, orbit, angles)` | Nothing, or the failure `ChangeRefused`. See "Changing a body" below |
 | `count()` | How many bodies there are, including the star |
-| `body(number)` | Its `parent`, `orbit` and `angles` as they were given, or none for the star |
+| `body(number)` | Its `parent`, `orbit` and `angles` as they were last given, or none for the star |
 | `position_at(body, time, from)` | `x`, `y` and `z`, as seen from the body `from`, which is the star by default |
 | `distance_at(body, time, from)` | That position's length, to the nearest unit. It may differ slightly from the orbit's own distance, which crossings use |
 | `state_at(body, time, from)` | `position`, `velocity` and `distance` together |
@@ -117,6 +118,60 @@ A refused body changes nothing and uses no number. The refusal names the first o
 | `:velocity_ticks` | Its orbit's differ from those of body 1 |
 | `:size` | Its semi-major axis and its ancestors' add up to over 2^60 |
 | `:speed` | Its top speed and its ancestors' add up to over 2^60. Rounding may blur this by one part in 2^46 |
+
+## Changing a body
+`change` gives a body a new parent, orbit and angles, which are 0 if they're left out. The parent may be the same one or another, even one that was added later. The body keeps its number, and whatever goes round it goes with it, each on its own orbit as before. A change holds for every date, past ones too. This is demo/ship.stet:
+
+```stet
+// A ship flies from Earth to Mars with a probe beside it, in kilometers and seconds.
+import studio/orbits { Angles, Elements, Orbit, System, degree, star }
+
+const arrival = 22_362_000
+
+fn circle(radius: Int, period: Int) -> Orbit {
+  Orbit(Elements { semi_major_axis: radius, eccentricity: 0, period })
+}
+
+fn main() {
+  var system = System()
+  earth = system.add(star, circle(149_600_000, 31_558_000))
+  ship = system.add(earth, circle(6_800, 5_580))
+  probe = system.add(ship, circle(2, 600))
+  head_start = Angles { periapsis_argument: 44_369_977_255 }
+  mars = system.add(star, circle(227_900_000, 59_355_000), head_start)
+  Console.print("Parked: {system.distance_at(ship, 0, from: earth)} km from Earth")
+
+  transfer = Elements {
+    semi_major_axis: 188_750_000,
+    eccentricity: 207_417_219,
+    period: 2 * arrival,
+  }
+
+  system.change(ship, star, Orbit(transfer))
+  Console.print("Halfway: {system.distance_at(ship, arrival / 2, from: mars)} km from Mars")
+
+  system.change(ship, mars, circle(3_800, 7_110), Angles { inclination: 90 * degree })
+  Console.print("Arrived: {system.distance_at(ship, arrival, from: mars)} km from Mars")
+  Console.print("The probe is still {system.distance_at(probe, arrival, from: ship)} km away")
+}
+```
+```text
+Parked: 6800 km from Earth
+Halfway: 31443626 km from Mars
+Arrived: 3800 km from Mars
+The probe is still 2 km away
+```
+
+Changing a lone ship costs about what adding one does, however many bodies there are. Otherwise the cost grows with the number of bodies that go with it.
+
+A refused change changes nothing. The refusal names the first of these that applies:
+
+| `ChangeRefused` | When |
+|-|-|
+| `:number` | The number is the star's, or no body's |
+| `:cycle` | The new parent is the body itself, or goes with it |
+| `:place(reason)` | Adding the body in its new place would be `Refused` for that reason. Its old orbit doesn't count towards size or speed, and velocity ticks are compared with those that body 1 had before the change |
+| `:carried(reason)` | A body that goes with it would be past the limit on `:depth`, `:size` or `:speed`. If several limits would be passed, the first of those is named |
 
 ## Accuracy
 Answers are rounded to whole units, which costs up to half of one. With semi-major axis a, at distance r, the arithmetic adds at most:
@@ -145,13 +200,18 @@ Of a system:
 - An accepted body gets the next number, reads back as it was given, and changes no answer about the others. A refused one changes nothing.
 - Seen from its parent, a body has exactly the same state after any whole number of its periods, or with angles that are whole turns apart. With all angles 0, it has exactly its lone orbit's position and velocity, with z 0.
 - A body is refused exactly when one of the five reasons applies, and the first is named. For `:speed`, that's by the top speeds as the package rounds them. That their sum is within one part in 2^46 of the true one is only tested.
+- All of that still holds after any changes, so a body that's added later is judged by the system as it then is.
+- A changed body reads back as it was given, and the count and every other body read back as before. Seen from its parent, it has exactly the state of a body that was added with that orbit and those angles.
+- A change alters no answer between two bodies that both stay behind, or that both go with it. A refused one changes nothing.
+- A change is refused exactly when a reason in its table applies, and the first is named. Speeds are again as the package rounds them.
 
-The rules are the claims in orbits.stet, crossing.stet, systems.stet, laws.stet, proved.stet and src/kepler.stet, and the reasons are in proofs/ and src/proofs/. The proofs don't follow how the two tables are made. The build checks each entry for what they need.
+The rules are the claims in orbits.stet, crossing.stet, systems.stet, changes.stet, laws.stet, proved.stet and src/kepler.stet, and the reasons are in proofs/ and src/proofs/. The proofs don't follow how the two tables are made. The build checks each entry for what they need.
 
-To prove that your own function can't panic in this package, give it `claim never panics`. Stet 55 refuses `must not panic` in a program that calls the package, and names the overflow checks whose proofs need the package's claims. It accepts `must only panic explicitly`. Your own claims can also rest on the laws in laws.stet, and on the claims of `next_crossing` and `add`. If Stet says that a system's call isn't known to return, have your function make each call that the law compares. tests/callers/ has examples, which test/callers.sh proves in a separate project.
+To prove that your own function can't panic in this package, give it `claim never panics`. Stet 55 refuses `must not panic` in a program that calls the package, and names the overflow checks whose proofs need the package's claims. It accepts `must only panic explicitly`. Your own claims can also rest on the laws in laws.stet, and on the claims of `next_crossing`, `add` and `change`. If Stet says that a system's call isn't known to return, have your function make each call that the law compares. tests/callers/ has examples, which test/callers.sh proves in a separate project.
 
 ## What's only tested
 - The accuracy above, against a slow 90-bit model, on generated orbits and at the limits of every range. That includes the formulas that turn the solver's answer into a position, a velocity and a distance, and that the body goes counterclockwise. So the proofs don't show that the answers are close to the true ones.
 - The accuracy of turned orbits, against the same model. That includes the order and the direction of the three turns.
+- What a change costs. One test has 200,000 ships burn within its time limit, and bench/main.stet times a change beside an addition.
 - The words of each failure's message.
 - That the bits are the same everywhere. Tests pin hashes of the answers, for the limits and for 3,000 orbits of every size, shape and period, and for 100 systems. test/targets.sh runs them as optimized native code, Wasm and JavaScript. No processor but x86-64 has been tried.
