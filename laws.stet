@@ -121,6 +121,7 @@ pub proof fn history_leaves_no_trace(
   claim system.state_at(number, time, body.parent)
     == other_system.state_at(other, time, twin.parent)
 
+  // Each is just its one turned orbit.
   parent_sees_one_orbit(system, number, body, time)
   parent_sees_one_orbit(other_system, other, twin, time)
 }

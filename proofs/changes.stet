@@ -153,7 +153,6 @@ proof fn shifted_totals_are_true(
 
   totals_are_true(system, changed.body.parent)
   carried_go_with(system, number, carried)
-  prove changed.totals.are_of(top)
   prove every index, body in carried {
     body != number
       and system.goes_with(body, number)

@@ -76,15 +76,9 @@ pub fn Moons.of(self, parents: [Int]) -> List<Int> {
 
   var found = List<Int>()
   for index, parent in parents {
-    invariant every body in found { 0 < body < @count() }
-    invariant every body in 1..@count() {
-      found.has(body) == parents[..index].has(@parent_of(body))
-    }
-
     var moon = @links[parent].first_moon
     while moon != nobody {
       invariant 0 <= moon < @count() and (moon == nobody or @parent_of(moon) == parent)
-      invariant every body in found { 0 < body < @count() }
       invariant every body in 1..@count() {
         found.has(body)
           == (parents[..index].has(@parent_of(body))
