@@ -184,33 +184,48 @@ In a system, a body's position and velocity from its parent are also rounded jus
 A time is reduced to its place in the period, and then to a binary angle with 63 bits to a turn. A table gives a first guess at the solution. Newton steps improve it inside a bracket that shrinks with every guess, and a step that would leave the bracket is replaced by halving. One step is usually enough. After eight, only halving is used, which fixes the limit on the work. Numbers have 62 bits after the point and products have 128 bits. The package has no floats, even in making the tables. Stet's own whole-number square root starts from one, but its answer is exact.
 
 ## What's proved
-- No call panics or runs forever, whatever Ints it's given. So an orbit that was accepted has a position, a velocity and a distance at every date. `position_at`, `distance_at`, `state_at` and `next_crossing` never allocate.
+The proofs don't show that a position, a velocity or a distance is close to the true one. That's only tested, as the next section says.
+
+No call panics or runs forever, whatever Ints it's given. Asking for a position, a distance, a state or a crossing never allocates.
+
+Of a lone orbit:
+- An orbit that was accepted has a position, a velocity and a distance at every date. `state_at` agrees with `position_at` and `distance_at`.
 - Times that are a whole number of periods apart give exactly the same position, velocity and distance. An Orbit has no call that changes it, so earlier questions can't matter.
-- The way back is the exact mirror image of the way out, in position, velocity and distance. No tick is closer than `periapsis_time`, and `state_at` agrees with `position_at` and `distance_at`.
-- The solver is given the orbit's eccentricity and the time's angle, each right to within its last bit. It tries at most 71 guesses, and never gives up. Its answer meets Kepler's equation to within 2^-62 of a turn, or else is next to where the equation changes sign. That's by the package's own sine, whose accuracy is only tested.
-- No guess leaves the bracket, and a proposed step that would is replaced by the midpoint. That Newton's steps are proposed, and are good ones, is only tested.
-- An element outside its range is refused, and the refusal names the first one in the table above. With all of them in range, an orbit is accepted if its top speed is at most 2^62 - 2^16, and refused as `:speed` if that's over 2^62 + 1. That's by the textbook's formula, with pi to 18 decimal places.
-- Even after rounding, the distance never falls on the way out.
-- `next_crossing` gives the first tick after `after` at which the body changes sides by `distance_at`, with the right direction, and that's at most a period later. It's none only if the body is on the same side at every date. It fails with `EndOfTime` only within a period of the largest Int, and only if no crossing is left before it. Its search tries at most 59 ticks.
+- The way back is the exact mirror image of the way out, in position, velocity and distance.
+- The body is never closer than at `periapsis_time`. Even after rounding, its distance never falls on the way out.
+- An element outside its range is refused, and the refusal names the first one in the table of supported orbits. With all of them in range, an orbit is accepted if its top speed is at most 2^62 - 2^16, and refused as `:speed` if that's over 2^62 + 1. That's by the textbook's formula, with pi to 18 decimal places.
+- `next_crossing` gives the first tick after `after` at which the body changes sides by `distance_at`, with the right direction. That tick is at most a period later, and the search for it tries at most 59 ticks.
+- `next_crossing` is none only if the body is on the same side at every date. It fails with `EndOfTime` only within a period of the largest Int, and only if no crossing is left before it.
 
-Of a system:
-- Every body has a position, a velocity and a distance from every other, at every date. A question fails only for a number that's no body's. The three questions agree, and the distance is the position's length to the nearest unit.
-- A question never allocates. However many bodies there are, it solves at most 16 orbits.
+Of the solver:
+- The orbit's eccentricity and the time's angle are each turned into binary to within the last bit.
+- It tries at most 71 guesses, and never gives up. Its answer meets the package's own form of Kepler's equation to within 2^-62 of a turn, or else is within one last bit of the solution. That this form is right, with its sine and its pi, is only tested.
+- No guess leaves the bracket, and a step that would is replaced by the midpoint. That the steps are Newton's, and are good ones, is only tested.
+
+Of a system, after any additions and changes:
+- Every body has a position, a velocity and a distance from every other, at every date. A question fails only for a number that's no body's. However many bodies there are, it solves at most 16 orbits.
+- The three questions agree, and the distance is the position's length to the nearest unit.
 - A seen from B, plus B seen from C, is exactly A seen from C, in position and velocity.
-- An accepted body gets the next number, reads back as it was given, and changes no answer about the others. A refused one changes nothing.
 - Seen from its parent, a body has exactly the same state after any whole number of its periods, or with angles that are whole turns apart. With all angles 0, it has exactly its lone orbit's position and velocity, with z 0.
-- A body is refused exactly when one of the five reasons applies, and the first is named. For `:speed`, that's by the top speeds as the package rounds them. That their sum is within one part in 2^46 of the true one is only tested.
-- All of that still holds after any changes, so a body that's added later is judged by the system as it then is.
+- An added body gets the next number, reads back as it was given, and changes no answer about the others.
 - A changed body reads back as it was given, and the count and every other body read back as before. Seen from its parent, it has exactly the state of a body that was added with that orbit and those angles.
-- A change alters no answer between two bodies that both stay behind, or that both go with it. A refused one changes nothing.
-- A change is refused exactly when a reason in its table applies, and the first is named. Speeds are again as the package rounds them.
+- A change alters no answer between two bodies that both stay behind, or that both go with the changed body.
+- An addition or a change is refused exactly when a reason in its table applies to the system as it then is, and the first such reason is named. For `:speed`, that's by the top speeds as the package works them out. That their sum is within one part in 2^46 of the true one is only tested.
+- A refused addition or change changes nothing.
 
-The rules are the claims in orbits.stet, crossing.stet, systems.stet, changes.stet, laws.stet, proved.stet and src/kepler.stet, and the reasons are in proofs/ and src/proofs/. The proofs don't follow how the two tables are made. The build checks each entry for what they need.
+The rules are the claims in orbits.stet, crossing.stet, systems.stet, changes.stet, laws.stet, proved.stet and src/kepler.stet, and the reasons are in proofs/ and src/proofs/. The solver's tables of sines and of first guesses aren't proved right. The build checks each entry for just what the proofs need.
 
-To prove that your own function can't panic in this package, give it `claim never panics`. Stet 55 refuses `must not panic` in a program that calls the package, and names the overflow checks whose proofs need the package's claims. It accepts `must only panic explicitly`. Your own claims can also rest on the laws in laws.stet, and on the claims of `next_crossing`, `add` and `change`. If Stet says that a system's call isn't known to return, have your function make each call that the law compares. tests/callers/ has examples, which test/callers.sh proves in a separate project.
+### Proofs in your own program
+**A known bug:** if your program never calls a System's `add` or `change`, its `stet prove` and `stet release` fail at a claim in systems.stet. That happens even if it has no claims of its own, as with the first example above. Until it's fixed, put a call of `add` in a `pub` function, which needn't be used. REVIEWS.md has the details.
+
+- To prove that your own function can't panic in this package, give it `claim never panics`.
+- You can use `must only panic explicitly`, but not `must not panic`. Stet 55 refuses that one, and names overflow checks that only the package's claims rule out.
+- Your own claims can rest on the laws in laws.stet, and on the claims of `next_crossing`, `add` and `change`. If Stet says that a system's call isn't known to return, have your function make each call that the law compares.
+
+tests/callers/ has examples, which test/callers.sh proves in a separate project.
 
 ## What's only tested
-- The accuracy above, against a slow 90-bit model, on generated orbits and at the limits of every range. That includes the formulas that turn the solver's answer into a position, a velocity and a distance, and that the body goes counterclockwise. So the proofs don't show that the answers are close to the true ones.
+- The accuracy above, against a slow 90-bit model, on generated orbits and at the limits of every range. That includes the formulas that turn the solver's answer into a position, a velocity and a distance, and that the body goes counterclockwise.
 - The accuracy of turned orbits, against the same model. That includes the order and the direction of the three turns.
 - What a change costs. One test has 200,000 ships burn within its time limit, and bench/main.stet times a change beside an addition.
 - The words of each failure's message.
