@@ -43,3 +43,60 @@ These ran through a separate program that adds the package.
 - A million changes among 1,000 ships took 0.4 s, and among a million ships 0.9 s, including reading them from text.
 
 In a copy of the project, the demos print what README.md shows, and the benchmark is close to its times or faster. test/targets.sh passes, and so do the tests of changes as Wasm and JavaScript. No processor but x86-64 was tried.
+
+## 2027-01-09, a second review, of 58f7d66
+Two more bugs, each of which stops a game's release. Both are narrower than the one above, which is still there. No wrong position, velocity, distance, crossing or refusal was found.
+
+Each input is the src/main.stet of a new game that adds the package, as above.
+
+### Bug: a game with `must terminate` can't ask about a System, or change one
+**Input.** demo/ship.stet, with the line `must terminate` at its top. Run `stet release`.
+
+**The right answer** is a release. README.md says that no call runs forever, and `must not panic` is the only `must` line that it says a game can't use. The same line works in a game that only uses lone orbits and `add`.
+
+**What it did.** It exits with 1, and builds nothing:
+```text
+deps/studio.orbits/changes.stet:138:3: error: may-not-terminate: Can't prove that this loop ends. This is in package `studio/orbits`. Its author needs to fix it. The program has `must terminate`, so a release rejects it.
+deps/studio.orbits/src/moons.stet:80:5: error: may-not-terminate: ...
+deps/studio.orbits/systems.stet:226:3: error: may-not-terminate: ...
+```
+demo/moon.stet with that line fails at the last of these, even with `--thorough`, and its `stet prove` fails too. Its `stet check` and `stet build` pass. Giving each of the game's functions `claim terminates`, as tests/callers/never_panics.stet does, proves those claims but doesn't get the release. Removing the `must` line does. `stet add` also tells every game that the package "has 1 loop that may not terminate".
+
+### Bug: a game's claim can't rest on a law about a call that the game doesn't make
+**Input.** Run `stet release` on this. It calls `add`, so it doesn't meet the first review's bug.
+```stet
+import studio/orbits { Elements, Orbit, System, star }
+
+fn range(orbit: Orbit, time: Int) -> Int {
+  claim result == orbit.distance_at(time)
+
+  proof orbits.calls_agree(orbit, time)
+  orbit.state_at(time).distance
+}
+
+fn main() {
+  orbit = Orbit(Elements { semi_major_axis: 1_000, eccentricity: 0, period: 40 })
+  var system = System()
+  _ = system.add(star, orbit)
+  Console.print("{range(orbit, 10)}")
+}
+```
+**The right answer** is a release. The claim is just what `calls_agree` says, README.md says that a game's claims can rest on the laws, and `range` is the package's own example, `range_by_state` in tests/callers/own_claims.stet.
+
+**What it did.** It exits with 1, and so does `stet prove --thorough`. The message doesn't say which claim is meant, and isn't the one that README.md gives advice for:
+```text
+src/main.stet:4: not proved: the prover wasn't run on it, because it assumes a claim that isn't confirmed
+```
+It passes once the game has a call of `distance_at`, even in a `pub` function that's never used. Two more of own_claims.stet's eleven examples fail in the same way when each is alone in a game that calls `add`. `never_hits_the_star` needs a call of an Orbit's `distance_at`, and `twins_meet` needs one of a System's `state_at`. Without its System, the input also fails with the package at ffb22d9. Not every such claim fails: the same one about `position_at` passes.
+
+### For the owner to decide
+- **Should a crossing agree with a System's distance?** README.md says that the two distances "may differ slightly", but a game would often see it. Take the Moon of demo/moon.stet, and the first crossing after time 0 of each of 421 distances, 100 km apart. For 219 of them, the System's distance from its parent is still on the old side at the crossing's tick. So a game that jumps to an alarm and then checks the System finds that nothing has happened. The Moon crosses 380,700 km inward at 969,962, and the System says 380,701 until 8 ticks later. The System's distance also changes sides several times around one crossing.
+- **Should README.md give times for JavaScript?** The bits are the same, but a lone `state_at` took about 20 µs there, against 0.1 µs in native code and 0.6 to 1.1 µs in Wasm. So a browser game would spend a whole 60 Hz frame on about 800 orbits.
+
+### What was tried
+- Some 60 small games that each use a different part of the package, with and without `must` lines and claims, through `stet release`. README.md's way round the first bug works. A package that wraps this one can be released too, also as a library for C, Python and Wasm, and the Wasm one gives the ticket's first case.
+- 240,000 states, crossings, additions, changes and questions, which favored the limits, 2^32 and 2^53. Release, plain, `--min` and development builds, JavaScript and Wasm all printed the same bytes. Releases for aarch64 and RISC-V build, but couldn't be run here.
+- 96,000 states at the edges of the sine table's cells and at the solver's knots, on the largest orbits, against a 200-bit model. Beyond the half unit of rounding, the worst error was 37% of what README.md allows.
+- 60,000 crossings on periods from 2^24 to 2^56, against the same model. Each was at the true tick, as far as README.md's accuracy allows.
+- A System that's built as a constant, one that's asked from several threads, and a frozen copy kept across a change. All gave the same answers as a plain one. A game can't edit an Orbit's elements, forge an Orbit, or import a private module.
+- Changing a lone ship costs about what adding one does, among 1,000 or 200,000, in native code, Wasm and JavaScript. Natively, four million ships take 1.1 GB, and moving their planet takes 0.2 s.
