@@ -1,0 +1,15 @@
+#!/bin/sh
+# Releases some whole games, each in a project of its own, and checks what they print.
+set -eu
+. tests/callers/games.sh
+
+first_example() { awk '/^```stet/ { inside = 1; next } inside && /^```/ { exit } inside' README.md; }
+
+for line in '' 'must only panic explicitly'; do
+  { echo "$line"; first_example; } | in_new_game "README.md's first example, under '$line'" \
+    release_prints '147098299718 m, 30287 m/s' 'outward on day 99'
+done
+
+in_new_game 'the comet demo' stet release <demo/main.stet
+in_new_game 'only a constant' release_prints 1000000000 <tests/callers/only_a_constant.stet
+in_new_game 'only the star' release_prints 0 <tests/callers/only_the_star.stet
