@@ -216,8 +216,6 @@ Of a system, after any additions and changes:
 The rules are the claims in orbits.stet, crossing.stet, systems.stet, changes.stet, laws.stet, proved.stet and src/kepler.stet, and the reasons are in proofs/ and src/proofs/. The solver's tables of sines and of first guesses aren't proved right. The build checks each entry for just what the proofs need.
 
 ### Proofs in your own program
-**A known bug:** if your program never calls a System's `add` or `change`, its `stet prove` and `stet release` fail at a claim in systems.stet. That happens even if it has no claims of its own, as with the first example above. Until it's fixed, put a call of `add` in a `pub` function, which needn't be used. REVIEWS.md has the details.
-
 - To prove that your own function can't panic in this package, give it `claim never panics`.
 - You can use `must only panic explicitly`, but not `must not panic`. Stet 55 refuses that one, and names overflow checks that only the package's claims rule out.
 - Your own claims can rest on the laws in laws.stet, and on the claims of `next_crossing`, `add` and `change`. If Stet says that a system's call isn't known to return, have your function make each call that the law compares.

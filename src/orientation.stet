@@ -18,6 +18,10 @@ type Cosine = Int where -one / 8 * 9 <= it <= one / 8 * 9
 pub type Axis { x: Cosine, y: Cosine }
   claim square_length(@x, @y) <= percent(104)
 
+// An axis that hasn't been turned yet, and so has been rounded less.
+type Unturned { x: Cosine, y: Cosine }
+  claim @x.abs() <= one and @y.abs() <= one and square_length(@x, @y) <= percent(101)
+
 // The three axes of space, as seen in an orbit's plane.
 pub data Orientation { x: Axis, y: Axis, z: Axis }
 
@@ -26,9 +30,9 @@ pub data Orientation { x: Axis, y: Axis, z: Axis }
 pub fn Orientation.new(inclination: Int, node: Int, argument: Int) -> Orientation {
   (tilt, swing, spin) = (axis_at(inclination), axis_at(node), axis_at(argument))
   Orientation {
-    x: Axis { x: swing.x, y: -swing.y }.foreshortened(tilt).turned_back(spin),
-    y: Axis { x: swing.y, y: swing.x }.foreshortened(tilt).turned_back(spin),
-    z: Axis { x: 0, y: tilt.y }.turned_back(spin),
+    x: Unturned { x: swing.x, y: -swing.y }.foreshortened(tilt).turned_back(spin),
+    y: Unturned { x: swing.y, y: swing.x }.foreshortened(tilt).turned_back(spin),
+    z: Unturned { x: 0, y: tilt.y }.turned_back(spin),
   }
 }
 
@@ -43,36 +47,32 @@ pub fn Axis.coordinate(self, x: Fixed, y: Fixed) -> i128 {
 }
 
 // An angle's cosine and sine, which are exact at every right angle.
-fn axis_at(billionths: Int) -> Axis {
-  claim result.is_short()
-
+fn axis_at(billionths: Int) -> Unturned {
   in_turn = billionths.floor_mod(4 * right_angle)
 
   // A share of a right angle is half of the same share of a half turn.
   halves = angle.halves(fixed.div(in_turn % right_angle, right_angle))
   proof angle.halves_are_short(fixed.div(in_turn % right_angle, right_angle))
   match in_turn / right_angle {
-    0 => Axis { x: halves.cos, y: halves.sin }
-    1 => Axis { x: -halves.sin, y: halves.cos }
-    2 => Axis { x: -halves.cos, y: -halves.sin }
-    else => Axis { x: halves.sin, y: -halves.cos }
+    0 => Unturned { x: halves.cos, y: halves.sin }
+    1 => Unturned { x: -halves.sin, y: halves.cos }
+    2 => Unturned { x: -halves.cos, y: -halves.sin }
+    else => Unturned { x: halves.sin, y: -halves.cos }
   }
 }
 
-// The shadow on a plane that's tilted about x.
-fn Axis.foreshortened(self, tilt: Axis) -> Axis {
-  proved require @is_short(), tilt.is_short()
-  claim result.is_short()
+fn Unturned.axis(self) -> Axis { Axis { x: @x, y: @y } }
 
-  y = tilt.coordinate(@y, 0)
+// The shadow on a plane that's tilted about x.
+fn Unturned.foreshortened(self, tilt: Unturned) -> Unturned {
+  y = tilt.axis().coordinate(@y, 0)
   proof product_grows(tilt.x.abs(), @y.abs(), one, @y.abs())
   proof product_grows(y.abs(), y.abs(), @y.abs(), @y.abs())
-  Axis { x: @x, y: Int(y) }
+  Unturned { x: @x, y: Int(y) }
 }
 
-fn Axis.turned_back(self, turn: Axis) -> Axis {
-  proved require @is_short(), turn.is_short()
-
+fn Unturned.turned_back(self, spin: Unturned) -> Axis {
+  turn = spin.axis()
   proof turning_keeps_length(
     @x,
     @y,
@@ -88,8 +88,3 @@ pub spec fn square_length(x: Int, y: Int) -> Int { x * x + y * y }
 
 // A share of a unit vector's square length.
 spec fn percent(count: Int) -> Int { one / 100 * count * one }
-
-// An axis that hasn't been turned yet has been rounded less.
-spec fn Axis.is_short(self) -> Bool {
-  @x.abs() <= one and @y.abs() <= one and square_length(@x, @y) <= percent(101)
-}
