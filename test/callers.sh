@@ -1,19 +1,29 @@
 #!/bin/sh
 # A program that adds the package proves its own claims by following the package's code and lemmas
-# again, and that can fail where the package's own proofs pass. So this proves each program in
-# tests/callers/ in a project of its own.
+# again, and that can fail where the package's own proofs pass. It can also depend on what else the
+# program holds. So this proves each example alone, and then in a game that also adds a body.
 set -eu
+. tests/callers/games.sh
 
-package=$PWD
-scratch=$(mktemp -d)
-trap 'rm -rf "$scratch"' EXIT
+examples=tests/callers/own_claims.stet
 
-stet new "$scratch/game" tool empty >/dev/null
-cd "$scratch/game"
-stet add "$package" studio/orbits >/dev/null
+alone() {
+  sed -n -E "/^import/p; /^pub (proof )?fn $1\(/,/^}/p" $examples
+  echo 'fn main() {}'
+}
 
-for caller in "$package"/tests/callers/*.stet; do
-  echo "${caller##*/}, as src/main.stet:"
-  sed 's|^import orbits|import studio/orbits|' "$caller" >src/main.stet
-  stet prove
+adding_a_body() {
+  echo 'pub fn found(edit system: System, elements: orbits.Elements) -> Int {'
+  echo '  system.add(star, Orbit(elements))'
+  echo '}'
+}
+
+status=0
+in_new_game never_panics.stet stet prove <tests/callers/never_panics.stet || status=1
+in_new_game 'all the examples' stet prove <$examples || status=1
+for name in $(sed -n -E 's/^pub (proof )?fn ([a-z_]+)\(.*/\2/p' $examples); do
+  alone "$name" | in_new_game "$name, alone" stet prove || status=1
+  { alone "$name"; adding_a_body; } | in_new_game "$name, with a body" stet prove || status=1
 done
+
+exit $status

@@ -13,3 +13,6 @@ done
 in_new_game 'the comet demo' stet release <demo/main.stet
 in_new_game 'only a constant' release_prints 1000000000 <tests/callers/only_a_constant.stet
 in_new_game 'only the star' release_prints 0 <tests/callers/only_the_star.stet
+
+in_new_game 'a claim about a range' release_prints 1000 <tests/callers/range.stet
+grep -v system tests/callers/range.stet | in_new_game 'that without its system' release_prints 1000
