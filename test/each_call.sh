@@ -1,6 +1,7 @@
 #!/bin/sh
 # What a game's release has to prove of the package depends on which calls the game makes. So this
-# releases a game for each call, which makes no other. A call that calls.stet lacks is a failure.
+# releases a game for each call, which makes no other, and then one whose claims also name every
+# other call and every law. A call or a law that the games lack is a failure.
 set -eu
 . tests/callers/games.sh
 
@@ -12,10 +13,22 @@ only() {
   awk -v own="pub fn $1(" '!/^pub fn/ || index($0, own)' tests/callers/calls.stet
 }
 
+claims=tests/callers/only_in_proofs.stet
+for law in $(sed -n 's/^pub proof fn \([a-z_]*\)(.*/\1/p' laws.stet); do
+  grep -q "orbits.$law(" $claims || { echo "$claims doesn't cite $law"; exit 1; }
+done
+
+release_with_claims() {
+  sed 's|^import orbits|import studio/orbits|' "$package/$claims" >src/claims.stet
+  { echo 'import ./claims'; cat src/main.stet; } >both && mv both src/main.stet
+  stet release
+}
+
 status=0
 for call in $calls; do
   only "$call" >"$scratch/main"
   in_new_game "only $call" stet release <"$scratch/main" || status=1
+  in_new_game "only $call, with claims" release_with_claims <"$scratch/main" || status=1
 done
 
 exit $status
