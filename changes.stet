@@ -129,7 +129,7 @@ pub spec fn System.differs_only_in(self, number: Int, earlier: System) -> Bool {
 
 // A body's moons, and their moons, and so on.
 fn System.carried_by(self, number: Int) -> List<Int> {
-  proved require 0 < number < @count()
+  require 0 < number < @count()
   claim @are_all_below(number, result)
   claim terminates
 

@@ -11,6 +11,9 @@ type Time = Int where Int.min_value() <= it <= Int.max_value()
 pub proof fn way_back_mirrors_way_out(orbit: Orbit, time: Time, other: Time, revolutions: Int) {
   spec out = orbit.state_at(time)
   spec back = orbit.state_at(other)
+  spec period = orbit.elements.period
+  spec phase = orbit.phase_at(time)
+  spec other_phase = orbit.phase_at(other)
 
   require time + other == 2 * orbit.elements.periapsis_time + revolutions * orbit.elements.period
 
@@ -18,8 +21,9 @@ pub proof fn way_back_mirrors_way_out(orbit: Orbit, time: Time, other: Time, rev
   claim back.velocity.x == -out.velocity.x and back.velocity.y == out.velocity.y
   claim back.distance == out.distance
 
-  period = orbit.elements.period
-  (phase, other_phase) = (orbit.phase_at(time), orbit.phase_at(other))
+  // This is why. A game's proof needs it if it doesn't know that both calls return.
+  claim (phase == 0 and other_phase == 0) or phase + other_phase == period
+
   turns = revolutions
     + 2 * orbit.elements.periapsis_time.floor_div(period)
     - (time - orbit.first_periapsis).floor_div(period)
@@ -27,7 +31,6 @@ pub proof fn way_back_mirrors_way_out(orbit: Orbit, time: Time, other: Time, rev
   prove phase + other_phase == turns * period
   scaling_keeps_order(turns, 0, period)
   scaling_keeps_order(turns, 1, period)
-  prove (phase == 0 and other_phase == 0) or phase + other_phase == period
 }
 
 // What's proved of a state therefore holds for the separate calls too.

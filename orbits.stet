@@ -204,7 +204,7 @@ pub fn Orbit.distance_at(self, time: Int) -> Int {
 }
 
 fn Orbit.distance_in_phase(self, phase: Int) -> Int {
-  proved require 0 <= phase <= @elements.period
+  require 0 <= phase <= @elements.period
 
   @distance_of(@place(phase))
 }

@@ -14,7 +14,7 @@ const at_rest = Motion { position: zero, velocity: zero }
 
 // The shares are turned before they're scaled, so that each part is rounded to a unit only once.
 fn Orbit.turned_at(self, time: Int, axes: Orientation) -> Motion {
-  proved require @elements.semi_major_axis <= max_total_size, @top_speed <= max_total_speed * one
+  require @elements.semi_major_axis <= max_total_size, @top_speed <= max_total_speed * one
   claim result.is_within(1, @elements.semi_major_axis, @top_speed)
   claim never panics
   claim terminates
@@ -25,7 +25,7 @@ fn Orbit.turned_at(self, time: Int, axes: Orientation) -> Motion {
 
 // A flat orbit rounds y before it mirrors it. To give the same bits, ties in y go away from zero.
 fn Orbit.turned_position(self, place: Place, axes: Orientation) -> Vector3 {
-  proved require @elements.semi_major_axis <= max_total_size
+  require @elements.semi_major_axis <= max_total_size
   claim result.is_within_size(1, @elements.semi_major_axis)
 
   (x, across) = @position_shares(place.halves)
@@ -42,7 +42,7 @@ fn Orbit.turned_position(self, place: Place, axes: Orientation) -> Vector3 {
 
 // Here it's x that a flat orbit mirrors.
 fn Orbit.turned_velocity(self, place: Place, axes: Orientation) -> Vector3 {
-  proved require @top_speed <= max_total_speed * one
+  require @top_speed <= max_total_speed * one
   claim result.is_within_speed(1, @top_speed)
 
   (leftward, y) = @velocity_shares(place.halves)

@@ -80,7 +80,7 @@ pub fn from_haversine(haversine: Fraction) -> Angle {
 // This is for angles up to a quarter turn. The sine is steep there, so three Newton steps from the
 // table reach the last bits. Each step is kept in that range, so the slope is never flat.
 fn from_half_sine(sin: Fraction) -> Angle {
-  proved require sin <= root_half
+  require sin <= root_half
 
   cell = half_sines.partition_point(entry => entry <= sin) - 1
   proof cell_is_sound(max(cell, 0))

@@ -43,7 +43,7 @@ pub fn Moons.new() -> Moons {
 
 // Adds a body, which gets the next number.
 pub fn Moons.add(edit self, parent: Int) {
-  proved require 0 <= parent < @count()
+  require 0 <= parent < @links.size
   claim @count() == (old self).count() + 1 and @parent_of(@count() - 1) == parent
   claim every other in 1..(old self).count() { @parent_of(other) == (old self).parent_of(other) }
 
@@ -55,7 +55,7 @@ pub fn Moons.add(edit self, parent: Int) {
 
 // Gives a body another parent. It keeps its own moons.
 pub fn Moons.move(edit self, number: Int, parent: Int) {
-  proved require 0 < number < @count(), 0 <= parent < @count(), parent != number
+  require 0 < number < @links.size, 0 <= parent < @links.size, parent != number
   claim @count() == (old self).count() and @parent_of(number) == parent
   claim every other in 1..@count() {
     other == number or @parent_of(other) == (old self).parent_of(other)
