@@ -1,16 +1,17 @@
 #!/bin/sh
 # What a game's release has to prove of the package depends on which calls the game makes. So this
-# releases a game for each call, which makes no other, and then one whose claims also name every
-# other call and every law. A call or a law that the games lack is a failure.
+# releases three games for each call, which make no other: a plain one, one that must terminate,
+# and one whose claims name every call and law. A call or a law that the games lack is a failure.
 set -eu
 . tests/callers/games.sh
 
-calls=$(sed -n 's/^pub fn \([A-Z][a-z]*\)\.\([a-z_]*\)(.*/\1_\2/p' ./*.stet | tr A-Z a-z)
+files=$(grep -l -E '^(pub module|part of orbits)' ./*.stet)
+calls=$(sed -n 's/^pub fn \([A-Za-z0-9_.]*\)(.*/\1/p' $files)
 
 # A game that makes just this call.
 only() {
-  grep -q "^pub fn $1(" tests/callers/calls.stet || { echo "calls.stet has no $1" >&2; exit 1; }
-  awk -v own="pub fn $1(" '!/^pub fn/ || index($0, own)' tests/callers/calls.stet
+  grep -q "// $1\$" tests/callers/calls.stet || { echo "calls.stet has no $1" >&2; exit 1; }
+  awk -v own="$1" '!/^    / || $NF == own' tests/callers/calls.stet
 }
 
 claims=tests/callers/only_in_proofs.stet
@@ -28,6 +29,8 @@ status=0
 for call in $calls; do
   only "$call" >"$scratch/main"
   in_new_game "only $call" stet release <"$scratch/main" || status=1
+  { echo 'must terminate'; cat "$scratch/main"; } |
+    in_new_game "only $call, which must terminate" stet release || status=1
   in_new_game "only $call, with claims" release_with_claims <"$scratch/main" || status=1
 done
 

@@ -1,19 +1,29 @@
 // Each of the package's calls, on a line of its own. test/each_call.sh makes a game of each line.
-import orbits { Body, Crossing, Elements, Orbit, State, State3, System, Vector, Vector3 }
+import orbits { Elements, Orbit, System }
 
-pub fn orbit_new(elements: Elements) -> Orbit { Orbit(elements) }
-pub fn orbit_position_at(orbit: Orbit, n: Int) -> Vector { orbit.position_at(n) }
-pub fn orbit_distance_at(orbit: Orbit, n: Int) -> Int { orbit.distance_at(n) }
-pub fn orbit_state_at(orbit: Orbit, n: Int) -> State { orbit.state_at(n) }
-pub fn orbit_next_crossing(orbit: Orbit, n: Int) -> Crossing? { orbit.next_crossing(n, n) }
+data Given { elements: Elements, orbit: Orbit, system: System, n: Int }
 
-pub fn system_new() -> System { System() }
-pub fn system_count(system: System) -> Int { system.count() }
-pub fn system_body(system: System, n: Int) -> Body? { system.body(n) }
-pub fn system_add(edit system: System, n: Int, orbit: Orbit) -> Int { system.add(n, orbit) }
-pub fn system_change(edit system: System, n: Int, orbit: Orbit) { system.change(n, 1, orbit) }
-pub fn system_position_at(system: System, n: Int) -> Vector3 { system.position_at(n, n) }
-pub fn system_distance_at(system: System, n: Int) -> Int { system.distance_at(n, n) }
-pub fn system_state_at(system: System, n: Int) -> State3 { system.state_at(n, n) }
+fn play(edit games: List<Given>) {
+  for edit given in games {
+    _ = Orbit(given.elements)                        // Orbit.new
+    _ = given.orbit.position_at(given.n)             // Orbit.position_at
+    _ = given.orbit.distance_at(given.n)             // Orbit.distance_at
+    _ = given.orbit.state_at(given.n)                // Orbit.state_at
+    _ = given.orbit.next_crossing(given.n, given.n)  // Orbit.next_crossing
 
-fn main() {}
+    given.system = System()                         // System.new
+    _ = given.system.count()                        // System.count
+    _ = given.system.body(given.n)                  // System.body
+    _ = given.system.add(given.n, given.orbit)      // System.add
+    given.system.change(given.n, 1, given.orbit)    // System.change
+    _ = given.system.position_at(given.n, given.n)  // System.position_at
+    _ = given.system.distance_at(given.n, given.n)  // System.distance_at
+    _ = given.system.state_at(given.n, given.n)     // System.state_at
+  }
+}
+
+// Making an Orbit or a System would be another call, so the list is empty.
+fn main() {
+  var games = List<Given>()
+  play(edit games)
+}
