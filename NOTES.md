@@ -23,7 +23,7 @@ The ticket for changing a body lists its refusals only for the body itself. Two 
 15. A refused change changes nothing.
 16. A body is added or changed by the system as it then is, and never by what it was before a change.
 17. Changing a body that nothing goes round costs about what adding one does, however many bodies there are.
-18. A game can be released whichever of the package's calls it makes. Its claims can rest on any law, even one about a call that it doesn't make.
+18. A game can be released whichever of the package's calls it makes, with or without `must terminate`. Its claims can rest on any law, even one about a call that it doesn't make.
 
 ## Other rules
 - Crossings are judged at whole ticks, by the rounded distance. The closest point always falls on a tick, so no close pass is missed. With an odd period the farthest point falls between two ticks, and a distance that's only exceeded between them isn't crossed.

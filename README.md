@@ -217,7 +217,7 @@ The rules are the claims in orbits.stet, crossing.stet, systems.stet, changes.st
 
 ### Proofs in your own program
 - To prove that your own function can't panic in this package, give it `claim never panics`.
-- You can use `must only panic explicitly`, but not `must not panic`. Stet 55 refuses that one, and names overflow checks that only the package's claims rule out.
+- You can use `must terminate` and `must only panic explicitly`, but not `must not panic`. Stet 55 refuses that one, and names overflow checks that only the package's claims rule out.
 - Your own claims can rest on the laws in laws.stet, and on the claims of `next_crossing`, `add` and `change`. If Stet says that a system's call isn't known to return, have your function make each call that the law compares.
 
 tests/callers/ has examples, which test/callers.sh proves in a separate project.

@@ -134,11 +134,10 @@ fn System.carried_by(self, number: Int) -> List<Int> {
   claim terminates
 
   var found = List<Int>(), generation = @moons.of([number])
-  spec var level = @level_of(number) + 1
-  while not generation.is_empty() {
+  for depth in 0..max_levels {
     invariant every body in found { @has_totals_below(body, number) }
     invariant every body in generation {
-      @has_totals_below(body, number) and @level_of(body) == level
+      @has_totals_below(body, number) and @level_of(body) == @level_of(number) + 1 + depth
     }
 
     invariant every index, satellite in @satellites {
@@ -146,12 +145,9 @@ fn System.carried_by(self, number: Int) -> List<Int> {
         == (satellite.body.parent == number or found.has(satellite.body.parent))
     }
 
-    invariant level <= max_levels + 1
-    decreases max_levels + 1 - level
-
+    if generation.is_empty() { break }
     found.extend(generation)
     generation = @moons.of(generation)
-    spec level += 1
   }
 
   found

@@ -221,19 +221,17 @@ fn System.motion_at(self, body: Int, time: Int, from: Int) -> Motion fails NoSuc
 
   if not @has(body) { fail NoSuchBody { number: body } }
   if not @has(from) { fail NoSuchBody { number: from } }
+  if body == from { return at_rest }
 
   var motion = at_rest, target = body, observer = from
-  while target != observer {
-    spec levels_left = @level_of(target) + @level_of(observer)
-
-    invariant @has(target) and @has(observer)
+  for solved in 0..2 * max_levels {
+    invariant @has(target) and @has(observer) and target != observer
     invariant motion.exact().plus(@from_star(target, time).minus(@from_star(observer, time)))
       == @from_star(body, time).minus(@from_star(from, time))
     invariant @is_within_climb(motion, body, target, from, observer)
 
-    // Each pass solves one orbit, so a question solves at most 16.
-    invariant levels_left <= 16
-    decreases levels_left
+    // Each pass climbs a level, so the two have met by the time that the passes run out.
+    invariant @level_of(target) + @level_of(observer) <= 16 - solved
 
     // A game's proof that a question never panics needs this step, though the package's doesn't.
     prove motion.is_within(2 * max_levels, 2 * max_total_size, 2 * max_total_speed * one)
@@ -245,6 +243,8 @@ fn System.motion_at(self, body: Int, time: Int, from: Int) -> Motion fails NoSuc
       motion = motion.minus(@satellites[observer - 1].motion_at(time))
       observer = @satellites[observer - 1].body.parent
     }
+
+    if target == observer { break }
   }
 
   motion

@@ -77,7 +77,7 @@ pub fn Moons.of(self, parents: [Int]) -> List<Int> {
   var found = List<Int>()
   for index, parent in parents {
     var moon = @links[parent].first_moon
-    while moon != nobody {
+    for passed in 0..@links.size {
       invariant 0 <= moon < @count() and (moon == nobody or @parent_of(moon) == parent)
       invariant every body in 1..@count() {
         found.has(body)
@@ -85,8 +85,12 @@ pub fn Moons.of(self, parents: [Int]) -> List<Int> {
             or (@parent_of(body) == parent and @seats[body].rank > @seats[moon].rank))
       }
 
-      decreases @seats[moon].rank
+      // No list is longer than the system, so it ends before the passes run out.
+      invariant moon == nobody
+        or 1 <= ranked_up_to(@seats, @seats[moon].rank) <= @links.size - passed
 
+      if moon == nobody { break }
+      proof ranks_run_out(@seats, moon, @links[moon].next)
       found.push(moon)
       moon = @links[moon].next
     }

@@ -47,3 +47,10 @@ spec fn skips_no_sibling(links: [Links], seats: [Seat], body: Int, other: Int) -
     or seats[other].rank > seats[body].rank
     or seats[other].rank <= seats[links[body].next].rank
 }
+
+spec fn ranked_up_to(seats: [Seat], rank: Int) -> Int { seats.count(seat => seat.rank <= rank) }
+
+proof fn ranks_run_out(seats: [Seat], body: Int, next: Int) {
+  require 0 <= body < seats.size, 0 <= next < seats.size, seats[next].rank < seats[body].rank
+  claim ranked_up_to(seats, seats[next].rank) < ranked_up_to(seats, seats[body].rank)
+}
