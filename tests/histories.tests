@@ -2,7 +2,7 @@
 // orbit and angles.
 import orbits { Body, ChangeRefused, Elements, Orbit, Refused, System, star }
 import random
-import ./samples { circle, degrees, small_circle, top_speed }
+import ./samples { circle, degrees, reloaded, small_circle, top_speed }
 
 // Body n is at index n - 1.
 data Model { bodies: List<Body> = [] }
@@ -122,7 +122,7 @@ fn expect_same(system: System, model: Model, time: Int) {
 }
 
 // It begins with a chain of eight, so that the limit on depth is soon met.
-fn run_all(steps: [Step], time: Int) -> List<Text> {
+fn run_all(steps: [Step], time: Int, is_reloaded: Bool) -> List<Text> {
   var system = System(), model = Model {}, outcomes = List<Text>()
   for parent in 0..8 {
     _ = run(edit system, edit model, Step {
@@ -135,6 +135,7 @@ fn run_all(steps: [Step], time: Int) -> List<Text> {
 
   for step in steps {
     outcomes.push(run(edit system, edit model, step))
+    if is_reloaded { system = reloaded(system) }
     expect_same(system, model, time)
   }
 
@@ -142,11 +143,16 @@ fn run_all(steps: [Step], time: Int) -> List<Text> {
 }
 
 test "any history agrees with the model after every step" (steps: [Step; 12], time: Int) {
-  _ = run_all(steps, time)
+  _ = run_all(steps, time, is_reloaded: false)
+}
+
+test "saving and loading after every step changes nothing" (steps: [Step; 12], time: Int) {
+  _ = run_all(steps, time, is_reloaded: true)
 }
 
 test "long histories agree with the model, and meet every refusal" {
   var rng = random.new(2027), outcomes = Set<Text>()
+  is_reloaded = each(false, true)
   for _ in 0..60 {
     steps = List.filled_by(50, _ => Step {
       is_addition: rng.below(6) == 0,
@@ -155,7 +161,7 @@ test "long histories agree with the model, and meet every refusal" {
       kind: u8(rng.below(256)),
     })
 
-    outcomes.extend(run_all(steps, rng.below(Int.max_value())))
+    outcomes.extend(run_all(steps, rng.below(Int.max_value()), is_reloaded))
   }
 
   // Besides "accepted", there are five refusals of an addition and ten of a change.
