@@ -24,6 +24,7 @@ The ticket for changing a body lists its refusals only for the body itself. Two 
 16. A body is added or changed by the system as it then is, and never by what it was before a change.
 17. Changing a body that nothing goes round costs about what adding one does, however many bodies there are.
 18. A game can be released whichever of the package's calls it makes, with or without `must terminate`. Its claims can rest on any law, even one about a call that it doesn't make.
+19. Every system can be saved and loaded, and then gives exactly the same answers, reads back the same, and accepts and refuses the same additions and changes. The work grows in step with the number of bodies.
 
 ## Other rules
 - Crossings are judged at whole ticks, by the rounded distance. The closest point always falls on a tick, so no close pass is missed. With an odd period the farthest point falls between two ticks, and a distance that's only exceeded between them isn't crossed.
@@ -37,3 +38,4 @@ The ticket for changing a body lists its refusals only for the body itself. Two 
 - If neither number in a question is a body's, the failure names the one that was asked about, and not the one that it's seen from.
 - A change replaces all three angles, so any that are left out become 0, and don't keep their old values.
 - A system's velocity ticks never change, even if body 1 is the only body that was added.
+- If several bodies of a damaged save don't fit together, the refusal names the one that loading had reached, which may not be the damaged one.

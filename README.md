@@ -101,6 +101,7 @@ The flat orbit is turned about z by `periapsis_argument`, then about x by `incli
 | `System()` | A system with only its star |
 | `add(parent, orbit, angles)` | The new body's number, or the failure `Refused`. The angles may be left out |
 | `change(number, parent, orbit, angles)` | Nothing, or the failure `ChangeRefused`. See "Changing a body" below |
+| `save()`, `System.load(numbers)` | The system as whole numbers, and back again. See "Saving and loading" below |
 | `count()` | How many bodies there are, including the star |
 | `body(number)` | Its `parent`, `orbit` and `angles` as they were last given, or none for the star |
 | `position_at(body, time, from)` | `x`, `y` and `z`, as seen from the body `from`, which is the star by default |
@@ -172,6 +173,44 @@ A refused change changes nothing. The refusal names the first of these that appl
 | `:cycle` | The new parent is the body itself, or goes with it |
 | `:place(reason)` | Adding the body in its new place would be `Refused` for that reason. Its old orbit doesn't count towards size or speed, and velocity ticks are compared with those that body 1 had before the change |
 | `:carried(reason)` | A body that goes with it would be past the limit on `:depth`, `:size` or `:speed`. If several limits would be passed, the first of those is named |
+
+## Saving and loading
+`save` gives a system as a list of whole numbers, and `System.load` makes it again, whatever changes it has had. Don't add the bodies again one by one, since `add` refuses a parent that isn't there yet. This is demo/save.stet:
+
+```stet
+// Saves a game after its ship has moved to a planet that was added later, and loads it again.
+import studio/orbits { Elements, Orbit, System, star }
+
+fn main() {
+  parking = Orbit(Elements { semi_major_axis: 1_000, eccentricity: 0, period: 40 })
+  year = Orbit(Elements { semi_major_axis: 1_000_000, eccentricity: 0, period: 400 })
+  var system = System()
+  ship = system.add(star, parking)
+  planet = system.add(star, year)
+  system.change(ship, planet, parking)
+
+  numbers = system.save()  // This is a List<Int>, to keep with the rest of your game.
+  Console.print("Saved: {numbers}")
+
+  loaded = System.load(numbers)
+  Console.print("Before: {system.distance_at(ship, 10)} from the star")
+  Console.print("Loaded: {loaded.distance_at(ship, 10)} from the star")
+}
+```
+```text
+Saved: [3, 2, 1000, 0, 40, 0, 1, 0, 0, 0, 0, 1000000, 0, 400, 0, 1, 0, 0, 0]
+Before: 1000157 from the star
+Loaded: 1000157 from the star
+```
+
+The loaded system has the same count, numbers and answers, reads back the same, and accepts and refuses the same additions and changes. The work grows in step with the number of bodies.
+
+The first number is the count. Each body but the star then has nine: `parent`, `semi_major_axis`, `eccentricity`, `period`, `periapsis_time`, `velocity_ticks`, `inclination`, `ascending_node` and `periapsis_argument`. There's no checksum, so a damaged save loads if it still describes a system.
+
+| `InvalidSave` | When |
+|-|-|
+| `:length` | There aren't as many numbers as the count calls for |
+| `:body(number)` | That body's orbit is unsupported, or it doesn't fit where the save puts it |
 
 ## Accuracy
 Answers are rounded to whole units, which costs up to half of one. With semi-major axis a, at distance r, the arithmetic adds at most:

@@ -15,6 +15,7 @@ must be proved
 part changes
 part crossing
 part laws
+part saves
 part space
 part systems
 part proofs/changes

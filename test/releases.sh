@@ -25,4 +25,7 @@ grep -v system tests/callers/range.stet | in_new_game 'that without its system' 
   release_prints 'From Earth, the Moon is at (-217512, 297379, 640) km' \
   "It's 147581146 km from the Sun"
 
+{ echo 'must terminate'; cat demo/save.stet; } |
+  in_new_game 'the demo of saving, which must terminate' stet release
+
 if grep 'may not terminate' "$scratch/added"; then exit 1; fi

@@ -150,13 +150,4 @@ pub fn seen(system: System, body: Int, time: Int, from: Int = star) -> Text {
   "{written(state.position)}, {written(state.velocity)}, {state.distance}"
 }
 
-// Reads each body back, and adds them again in order.
-pub fn reloaded(system: System) -> System {
-  var loaded = System()
-  for number in 1..system.count() {
-    body = system.body(number) else panic("it isn't the star")
-    _ = loaded.add(body.parent, body.orbit, body.angles)
-  }
-
-  loaded
-}
+pub fn reloaded(system: System) -> System { System.load(system.save()) }

@@ -1,5 +1,5 @@
-import orbits { System, star }
-import ./samples { degrees, large_circle, reloaded, seen, small_circle }
+import orbits { Angles, Elements, InvalidSave, System, star }
+import ./samples { AnyBody, degrees, large_circle, reloaded, seen, small_circle, with_planet }
 
 test "a body that goes round a later one is loaded" {
   var system = System()
@@ -37,4 +37,64 @@ test "a large fleet that goes round the last body is loaded" {
   for ship in 1..planet { system.change(ship, planet, orbit) }
 
   expect seen(reloaded(system), 200_000, 0) == "(1001000, 0, 0), (0, 15865, 0), 1001000"
+}
+
+test "a body of any size, shape and tilt reads back the same" (body: AnyBody, time: Int) {
+  system = with_planet(body.elements(), body.angles())
+  loaded = reloaded(system)
+  got = loaded.body(1) else panic("it was saved")
+  expect (got.parent, got.orbit.elements, got.angles) == (star, body.elements(), body.angles())
+  expect loaded.state_at(1, time) == system.state_at(1, time)
+}
+
+// Players keep their saves, so this order can never change.
+const planet_and_moon = [
+  3,
+  2, 1_000, 5, 40, -7, 60, 11, 12, 13,
+  0, 1_000_000, 0, 400, 0, 60, 0, 0, 0,
+]
+
+test "a save is the count, and then each body's parent, elements and angles" {
+  system = System.load(planet_and_moon)
+  moon = system.body(1) else panic("it was saved")
+  expect moon.parent == 2
+  expect moon.angles == Angles { inclination: 11, ascending_node: 12, periapsis_argument: 13 }
+  expect moon.orbit.elements == Elements {
+    semi_major_axis: 1_000,
+    eccentricity: 5,
+    period: 40,
+    periapsis_time: -7,
+    velocity_ticks: 60,
+  }
+
+  expect system.save() == planet_and_moon[..]
+  expect System().save() == [1]
+}
+
+test "a save that was cut short anywhere, or has more after it, is refused" {
+  expect System.load(planet_and_moon[..each(0..19)]) fails :length
+  expect System.load(planet_and_moon[..] + List.filled(each(1, 9), 0)) fails :length
+}
+
+fn load_with(at: Int, value: Int) -> System {
+  var numbers = planet_and_moon
+  numbers[at] = value
+  System.load(numbers)
+}
+
+test "a save that no system could have made is refused" {
+  expect load_with(0, each(-1, 0, Int.max_value())) fails :length
+  expect load_with(1, each(-1, 1, 3)) fails :body(1)  // Its parent is no body, or itself.
+  expect load_with(4, 0) fails :body(1)               // Its period is unsupported.
+  expect load_with(10, 1) fails :body(2)              // Each goes round the other.
+  expect load_with(11, 1 << 60) fails :body(1)        // Its planet leaves it no room.
+  expect load_with(15, 1) fails :body(2)              // The velocity ticks differ.
+}
+
+test "each refusal of a save says what was wrong" {
+  reasons: List<InvalidSave> = [:length, :body(2)]
+  expect reasons.map(reason => "{reason}") == [
+    "a save must have the count of its bodies, and 9 numbers for each but the star",
+    "body 2 of the save isn't one that the system could have",
+  ]
 }

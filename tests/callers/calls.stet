@@ -1,7 +1,7 @@
 // Each of the package's calls, on a line of its own. test/each_call.sh makes a game of each line.
 import orbits { Elements, Orbit, System }
 
-data Given { elements: Elements, orbit: Orbit, system: System, n: Int }
+data Given { elements: Elements, orbit: Orbit, system: System, n: Int, numbers: List<Int> }
 
 fn play(edit games: List<Given>) {
   for edit given in games {
@@ -19,6 +19,8 @@ fn play(edit games: List<Given>) {
     _ = given.system.position_at(given.n, given.n)  // System.position_at
     _ = given.system.distance_at(given.n, given.n)  // System.distance_at
     _ = given.system.state_at(given.n, given.n)     // System.state_at
+    _ = given.system.save()                         // System.save
+    given.system = System.load(given.numbers)       // System.load
   }
 }
 

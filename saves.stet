@@ -1,0 +1,89 @@
+// Writes a system as whole numbers, and makes it again from them.
+
+part of orbits
+
+// Why some numbers weren't loaded.
+pub type InvalidSave =
+  // There aren't as many as the first one calls for.
+  | length
+  // This body's orbit is unsupported, or it doesn't fit where the numbers put it.
+  | body(Int)
+
+InvalidSave is Shown {
+  fn text(self) -> Text {
+    match self {
+      :length => "a save must have the count of its bodies, and 9 numbers for each but the star"
+      :body(number) => "body {number} of the save isn't one that the system could have"
+    }
+  }
+}
+
+const numbers_per_body = 9
+
+// The count, and then each body's parent, elements and angles, in the order of their fields.
+pub fn System.save(self) -> List<Int> {
+  var numbers: List<Int> = [@count()]
+  for satellite in @satellites {
+    Body { parent, orbit, angles } = satellite.body
+    numbers.extend([
+      parent,
+      orbit.elements.semi_major_axis,
+      orbit.elements.eccentricity,
+      orbit.elements.period,
+      orbit.elements.periapsis_time,
+      orbit.elements.velocity_ticks,
+      angles.inclination,
+      angles.ascending_node,
+      angles.periapsis_argument,
+    ])
+  }
+
+  numbers
+}
+
+// Makes the system that was saved as these numbers.
+pub fn System.load(numbers: [Int]) -> System fails InvalidSave {
+  count = numbers.size / numbers_per_body + 1
+  if numbers.size % numbers_per_body != 1 or numbers[0] != count { fail :length }
+
+  // A parent may be a later body, so every body first gets its number by going round the star.
+  var system = System()
+  for number in 1..count {
+    saved = saved_body(numbers, number)
+    _ = system.add(star, Orbit(saved.elements), saved.angles) catch _ { fail :body(number) }
+  }
+
+  // A body is carried along at most once by each of its ancestors, so this is linear too.
+  for number in 1..count {
+    parent = saved_body(numbers, number).parent
+    if parent == star { continue }
+
+    Body { orbit, angles, .. } = system.satellites[number - 1].body
+    system.change(number, parent, orbit, angles) catch _ { fail :body(number) }
+  }
+
+  system
+}
+
+data SavedBody { parent: Int, elements: Elements, angles: Angles }
+
+fn saved_body(numbers: [Int], number: Int) -> SavedBody {
+  require 1 <= number and number * numbers_per_body < numbers.size
+
+  at = 1 + (number - 1) * numbers_per_body
+  SavedBody {
+    parent: numbers[at],
+    elements: Elements {
+      semi_major_axis: numbers[at + 1],
+      eccentricity: numbers[at + 2],
+      period: numbers[at + 3],
+      periapsis_time: numbers[at + 4],
+      velocity_ticks: numbers[at + 5],
+    },
+    angles: Angles {
+      inclination: numbers[at + 6],
+      ascending_node: numbers[at + 7],
+      periapsis_argument: numbers[at + 8],
+    },
+  }
+}
