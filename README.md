@@ -251,19 +251,23 @@ Of a system, after any additions and changes:
 - A change alters no answer between two bodies that both stay behind, or that both go with the changed body.
 - An addition or a change is refused exactly when a reason in its table applies to the system as it then is, and the first such reason is named. For `:speed`, that's by the top speeds as the package works them out. That their sum is within one part in 2^46 of the true one is only tested.
 - A refused addition or change changes nothing.
+- Its save has the numbers listed above, and always loads. The loaded system has the same count and the same bodies, gives the same answers, and has the same reason, or none, to refuse any addition or change.
+- Any other list of numbers is refused. Which reason is given is only tested.
 
-The rules are the claims in orbits.stet, crossing.stet, systems.stet, changes.stet, laws.stet, proved.stet and src/kepler.stet, and the reasons are in proofs/ and src/proofs/. The solver's tables of sines and of first guesses aren't proved right. The build checks each entry for just what the proofs need.
+The rules are the claims in orbits.stet, crossing.stet, systems.stet, changes.stet, saves.stet, laws.stet, proved.stet and src/kepler.stet, and the reasons are in proofs/ and src/proofs/. The solver's tables of sines and of first guesses aren't proved right. The build checks each entry for just what the proofs need.
 
 ### Proofs in your own program
 - To prove that your own function can't panic in this package, give it `claim never panics`.
 - You can use `must terminate` and `must only panic explicitly`, but not `must not panic`. Stet 55 refuses that one, and names overflow checks that only the package's claims rule out.
-- Your own claims can rest on the laws in laws.stet, and on the claims of `next_crossing`, `add` and `change`. If Stet says that a system's call isn't known to return, have your function make each call that the law compares.
+- Your own claims can rest on the laws in laws.stet, and on the claims of `next_crossing`, `add`, `change`, `save` and `load`, whether or not your code makes those calls. If Stet says that a call isn't known to return, have your function make each call that the law compares.
 
-tests/callers/ has examples, which test/callers.sh proves in a separate project.
+tests/callers/ has examples, which test/callers.sh proves one at a time, each in a new project.
 
 ## What's only tested
 - The accuracy above, against a slow 90-bit model, on generated orbits and at the limits of every range. That includes the formulas that turn the solver's answer into a position, a velocity and a distance, and that the body goes counterclockwise.
 - The accuracy of turned orbits, against the same model. That includes the order and the direction of the three turns.
 - What a change costs. One test has 200,000 ships burn within its time limit, and bench/main.stet times a change beside an addition.
+- What saving and loading cost. One test does both for 200,000 ships within its time limit.
 - The words of each failure's message.
+- That a game can be released whichever calls it makes. For each call, test/each_call.sh releases a game that makes no other: plain, with `must terminate`, and with claims that cite every law. test/releases.sh releases this page's examples.
 - That the bits are the same everywhere. Tests pin hashes of the answers, for the limits and for 3,000 orbits of every size, shape and period, and for 100 systems. test/targets.sh runs them as optimized native code, Wasm and JavaScript. No processor but x86-64 has been tried.

@@ -189,3 +189,42 @@ pub proof fn whole_turns_change_nothing(
   parent_sees_one_orbit(system, number, body, time)
   parent_sees_one_orbit(system, other, twin, time)
 }
+
+// System.save and System.load both claim `is_saved_as`. So a loaded system has just the bodies of
+// the one that was saved, and gives the same answers.
+pub proof fn loading_changes_no_answer(
+  loaded: System,
+  system: System,
+  numbers: [Int],
+  body: Int,
+  time: Time,
+  from: Int,
+) {
+  require system.is_saved_as(numbers), loaded.is_saved_as(numbers)
+  require 0 <= body < system.count(), 0 <= from < system.count()
+
+  claim loaded.count() == system.count() and loaded.extends(system)
+  claim loaded.state_at(body, time, from) == system.state_at(body, time, from)
+
+  saves_fix_every_body(loaded, system, numbers)
+  adding_changes_no_answer(loaded, system, body, time, from)
+}
+
+// It also has the same reason, or none, to refuse any addition or change.
+pub proof fn loading_changes_no_refusal(
+  loaded: System,
+  system: System,
+  numbers: [Int],
+  number: Int,
+  parent: Int,
+  orbit: Orbit,
+) {
+  require system.is_saved_as(numbers), loaded.is_saved_as(numbers)
+
+  claim loaded.first_refusal(parent, orbit) == system.first_refusal(parent, orbit)
+  claim loaded.first_change_refusal(number, parent, orbit)
+    == system.first_change_refusal(number, parent, orbit)
+
+  saves_fix_every_body(loaded, system, numbers)
+  prove identical(loaded.satellites, system.satellites)
+}

@@ -21,6 +21,7 @@ part systems
 part proofs/changes
 part proofs/crossing
 part proofs/phase
+part proofs/saves
 part proofs/space
 part proofs/speed
 part proofs/systems
@@ -99,6 +100,7 @@ pub type Orbit {
   claim @equation.eccentricity == @elements.eccentricity * one / 1_000_000_000
   claim @angle_per_tick == (1 << 126) / @elements.period
   claim @circular_speed * @circular_speed <= (one - @equation.eccentricity) * one
+  claim follows_from(@elements, @aspect, @circular_speed, @top_speed)
 
 pub fn Orbit.new(elements: Elements) -> Orbit fails Unsupported {
   claim if succeeds { result.elements == elements }

@@ -22,8 +22,17 @@ const numbers_per_body = 9
 
 // The count, and then each body's parent, elements and angles, in the order of their fields.
 pub fn System.save(self) -> List<Int> {
+  claim @is_saved_as(result)
+  claim never panics
+  claim terminates
+
   var numbers: List<Int> = [@count()]
-  for satellite in @satellites {
+  for index, satellite in @satellites {
+    invariant numbers.size == 1 + index * numbers_per_body and numbers[0] == @count()
+    invariant every earlier in 0..index {
+      @satellites[earlier].body.is_saved_at(numbers, earlier + 1)
+    }
+
     Body { parent, orbit, angles } = satellite.body
     numbers.extend([
       parent,
@@ -43,26 +52,72 @@ pub fn System.save(self) -> List<Int> {
 
 // Makes the system that was saved as these numbers.
 pub fn System.load(numbers: [Int]) -> System fails InvalidSave {
+  claim if succeeds { result.is_saved_as(numbers) }
+  claim if fails {
+    every original: System { not original.is_saved_as(numbers) }
+  }
+
+  claim never panics
+  claim terminates
+
   count = numbers.size / numbers_per_body + 1
   if numbers.size % numbers_per_body != 1 or numbers[0] != count { fail :length }
 
   // A parent may be a later body, so every body first gets its number by going round the star.
   var system = System()
   for number in 1..count {
+    invariant system.count() == number and system.is_loaded_before(1, numbers)
+
     saved = saved_body(numbers, number)
+    proof saved_bodies_can_be_added(system, numbers, saved.elements)
     _ = system.add(star, Orbit(saved.elements), saved.angles) catch _ { fail :body(number) }
   }
 
   // A body is carried along at most once by each of its ancestors, so this is linear too.
   for number in 1..count {
+    invariant system.count() == count and system.is_loaded_before(number, numbers)
+
     parent = saved_body(numbers, number).parent
     if parent == star { continue }
 
     Body { orbit, angles, .. } = system.satellites[number - 1].body
+    proof saved_bodies_can_be_moved(system, numbers, number)
     system.change(number, parent, orbit, angles) catch _ { fail :body(number) }
   }
 
   system
+}
+
+// These are the numbers for this system, in README.md's order.
+pub spec fn System.is_saved_as(self, numbers: [Int]) -> Bool {
+  numbers.size == 1 + 9 * @satellites.size
+    and numbers[0] == @count()
+    and every index, satellite in @satellites { satellite.body.is_saved_at(numbers, index + 1) }
+}
+
+spec fn Body.is_saved_at(self, numbers: [Int], number: Int) -> Bool {
+  require 1 <= number, 9 * number < numbers.size
+
+  numbers[9 * number - 8] == @parent and @has_saved_orbit(numbers, number)
+}
+
+spec fn Body.has_saved_orbit(self, numbers: [Int], number: Int) -> Bool {
+  require 1 <= number, 9 * number < numbers.size
+
+  @orbit.elements.are_saved_at(numbers, number)
+    and numbers[9 * number - 2] == @angles.inclination
+    and numbers[9 * number - 1] == @angles.ascending_node
+    and numbers[9 * number] == @angles.periapsis_argument
+}
+
+spec fn Elements.are_saved_at(self, numbers: [Int], number: Int) -> Bool {
+  require 1 <= number, 9 * number < numbers.size
+
+  numbers[9 * number - 7] == @semi_major_axis
+    and numbers[9 * number - 6] == @eccentricity
+    and numbers[9 * number - 5] == @period
+    and numbers[9 * number - 4] == @periapsis_time
+    and numbers[9 * number - 3] == @velocity_ticks
 }
 
 data SavedBody { parent: Int, elements: Elements, angles: Angles }

@@ -61,10 +61,19 @@ pub type System { satellites: List<Satellite>, moons: Moons }
     0 <= satellite.body.parent <= @satellites.size
       and satellite.is_below(totals_in(@satellites, satellite.body.parent))
   }
+  claim have_same_velocity_ticks(@satellites)
   claim @moons.count() == @satellites.size + 1
   claim every index, satellite in @satellites {
     @moons.parent_of(index + 1) == satellite.body.parent
   }
+
+spec fn have_same_velocity_ticks(satellites: [Satellite]) -> Bool {
+  opaque
+
+  every satellite in satellites {
+    satellite.body.orbit.elements.velocity_ticks == satellites[0].body.orbit.elements.velocity_ticks
+  }
+}
 
 // A system that has only its star.
 pub fn System.new() -> System {
@@ -233,7 +242,7 @@ fn System.motion_at(self, body: Int, time: Int, from: Int) -> Motion fails NoSuc
     // Each pass climbs a level, so the two have met by the time that the passes run out.
     invariant @level_of(target) + @level_of(observer) <= 16 - solved
 
-    // A game's proof that a question never panics needs this step, though the package's doesn't.
+    // A game's proof that a question never panics needs this step.
     prove motion.is_within(2 * max_levels, 2 * max_total_size, 2 * max_total_speed * one)
 
     if @level_of(target) >= @level_of(observer) {

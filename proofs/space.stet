@@ -15,11 +15,16 @@ spec fn Motion.is_within(self, count: Int, size: Int, speed: Int) -> Bool {
 }
 
 spec fn Vector3.is_within_size(self, count: Int, size: Int) -> Bool {
-  10 * (@largest_part() - count) <= 23 * size
+  @is_within_limit(10, 10 * count + 23 * size)
 }
 
 spec fn Vector3.is_within_speed(self, count: Int, speed: Int) -> Bool {
-  one * (@largest_part() - count) <= 3 * speed
+  @is_within_limit(one, one * count + 3 * speed)
+}
+
+// This has no `abs` or `max`, whose cases would make a game's proof of `never panics` run out.
+spec fn Vector3.is_within_limit(self, scale: Int, limit: Int) -> Bool {
+  -limit <= scale * @x <= limit and -limit <= scale * @y <= limit and -limit <= scale * @z <= limit
 }
 
 // Either the sine is at most 1, or the cosine is at least -1/2.

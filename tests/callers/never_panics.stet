@@ -59,6 +59,20 @@ pub fn observe(system: System, body: Int, time: Int, from: Int) -> (Vector3, Int
   )
 }
 
+pub fn keep(system: System) -> List<Int> {
+  claim never panics
+  claim terminates
+
+  system.save()
+}
+
+pub fn restore(numbers: [Int]) -> System {
+  claim never panics
+  claim terminates
+
+  System.load(numbers)
+}
+
 // Allocation is only checked in code that's built.
 fn main() {
   number = Env.args().size
@@ -71,4 +85,5 @@ fn main() {
   burn(edit system, number, number, orbit, Angles { inclination: number })
   _ = look_up(system, number)
   _ = observe(system, number, number, number)
+  _ = restore(keep(system))
 }

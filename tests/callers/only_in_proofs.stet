@@ -87,3 +87,12 @@ pub proof fn a_burn_moves_no_planet(system: System, later: System, orbit: Orbit,
 
   orbits.changing_keeps_other_answers(later, system, 2, 1, time, star)
 }
+
+pub proof fn loads_are_alike(system: System, loaded: System, numbers: [Int], orbit: Orbit) {
+  require system.count() > 1, system.save() returns _ and system.save() == numbers
+  require System.load(numbers) returns made and identical(made, loaded)
+  claim loaded.state_at(1, 0) == system.state_at(1, 0)
+
+  orbits.loading_changes_no_answer(loaded, system, numbers, 1, 0, star)
+  orbits.loading_changes_no_refusal(loaded, system, numbers, 1, star, orbit)
+}

@@ -137,4 +137,20 @@ pub proof fn twins_meet(system: System, first: Body, second: Body, time: Int) {
   orbits.whole_turns_change_nothing(system, 1, first, 2, second, time)
 }
 
+pub fn saves_are_never_lost(system: System, orbit: Orbit, time: Int) -> Bool {
+  claim succeeds and result
+
+  numbers = system.save()
+  var loaded = System.load(numbers)
+  last = system.count() - 1
+  proof orbits.loading_changes_no_answer(loaded, system, numbers, last, time, star)
+  proof orbits.loading_changes_no_refusal(loaded, system, numbers, last, last, orbit)
+  is_same = loaded.state_at(last, time) == system.state_at(last, time)
+
+  var played = system
+  _ = played.add(last, orbit) catch _ { return is_same }
+  _ = loaded.add(last, orbit)
+  is_same
+}
+
 fn main() {}
