@@ -11,7 +11,7 @@ The ticket for changing a body lists its refusals only for the body itself. Two 
 3. A body is where Kepler's equation puts it, at every date, however stretched its orbit is.
 4. No question takes more than a fixed amount of work, and the solver never stops short of an answer. A Newton step that leaves the bracket is replaced by halving.
 5. An unsupported orbit is refused when it's made, and an orbit that was accepted has a position at every date.
-6. The next crossing is in the future, agrees with the distances that the game sees, and skips no earlier one.
+6. The next crossing is in the future, agrees with the orbit's own distance, and skips no earlier one. A system's distance from the parent needn't agree with it.
 7. In an accepted system, every body has a position, a velocity and a distance from every other at every date. The three questions agree, allocate nothing, and have a limit on their work that doesn't depend on the number of bodies. That's so after any changes too.
 8. A seen from B, plus B seen from C, is exactly A seen from C, in position and velocity.
 9. Adding a body changes no answer about the others. A refused body changes nothing and uses no number.

@@ -105,7 +105,7 @@ The flat orbit is turned about z by `periapsis_argument`, then about x by `incli
 | `count()` | How many bodies there are, including the star |
 | `body(number)` | Its `parent`, `orbit` and `angles` as they were last given, or none for the star |
 | `position_at(body, time, from)` | `x`, `y` and `z`, as seen from the body `from`, which is the star by default |
-| `distance_at(body, time, from)` | That position's length, to the nearest unit. It may differ slightly from the orbit's own distance, which crossings use |
+| `distance_at(body, time, from)` | That position's length, to the nearest unit. It can differ from the orbit's own distance, which crossings use. See "Crossings in a system" below |
 | `state_at(body, time, from)` | `position`, `velocity` and `distance` together |
 
 The last four fail with `NoSuchBody` for a number that's no body's. A question solves each orbit between its two bodies, so at most 16, and each costs about one and a half times a lone orbit's `state_at`.
@@ -119,6 +119,20 @@ A refused body changes nothing and uses no number. The refusal names the first o
 | `:velocity_ticks` | Its orbit's differ from those of body 1 |
 | `:size` | Its semi-major axis and its ancestors' add up to over 2^60 |
 | `:speed` | Its top speed and its ancestors' add up to over 2^60. Rounding may blur this by one part in 2^46 |
+
+## Crossings in a system
+**A crossing agrees with the orbit's own distance, and not with the system's.** The system's is the length of a rounded position. At a crossing's tick it's often still on the old side, and it may change sides several times nearby. So if you jump to an alarm and ask the system, it can seem that nothing has happened. Ask the body's orbit instead, which gives its distance from its parent. These lines can go at the end of demo/moon.stet's `main`:
+
+```stet
+  if system.body(moon) is some(body) and body.orbit.next_crossing(380_700, after: 0) is some(alarm) {
+    Console.print("{alarm.direction} at {alarm.time}")  // inward at 969962
+    Console.print("{body.orbit.distance_at(alarm.time - 1)}")  // 380701
+    Console.print("{body.orbit.distance_at(alarm.time)}")  // 380700, so check this one.
+    Console.print("{system.distance_at(moon, alarm.time, from: earth)}")  // 380701
+  }
+```
+
+At any one time, the orbit's distance and the system's distance from the parent are at most 1 unit apart if the semi-major axis is up to 2^54, and at most 3 beyond that. A slow body can take many ticks to cover a unit.
 
 ## Changing a body
 `change` gives a body a new parent, orbit and angles, which are 0 if they're left out. The parent may be the same one or another, even one that was added later. The body keeps its number, and whatever goes round it goes with it, each on its own orbit as before. A change holds for every date, past ones too. This is demo/ship.stet:
@@ -266,6 +280,7 @@ tests/callers/ has examples, which test/callers.sh proves one at a time, each in
 ## What's only tested
 - The accuracy above, against a slow 90-bit model, on generated orbits and at the limits of every range. That includes the formulas that turn the solver's answer into a position, a velocity and a distance, and that the body goes counterclockwise.
 - The accuracy of turned orbits, against the same model. That includes the order and the direction of the three turns.
+- How far apart an orbit's distance and a system's can be, on generated orbits and angles and at the limits.
 - What a change costs. One test has 200,000 ships burn within its time limit, and bench/main.stet times a change beside an addition.
 - What saving and loading cost. One test does both for 200,000 ships within its time limit.
 - The words of each failure's message.
