@@ -1,9 +1,7 @@
 # Notes
 
 ## Open questions about the spec
-The ticket for changing a body lists its refusals only for the body itself. Two other kinds of change would break rule 7, so they're refused too. Are these the refusals that the owner wants?
-- A new parent that is the body itself, or goes with it, would cut the body off from the star. That's refused as `:cycle`, right after the body's number is checked, since such a body has no place to be judged in.
-- A change can fit the body, and yet take something that goes with it past the limit on depth, size or speed. Those limits are what bound a question's work and keep its answer in an Int. That's refused as `:carried`, and only if none of the ticket's reasons applies.
+None.
 
 ## Rules that must always hold
 1. After any whole number of its periods, a body has exactly the same position, velocity and distance. In a system, that's as seen from its parent.
@@ -25,6 +23,8 @@ The ticket for changing a body lists its refusals only for the body itself. Two 
 17. Changing a body that nothing goes round costs about what adding one does, however many bodies there are.
 18. A game can be released whichever of the package's calls it makes, with or without `must terminate`. Its claims can rest on any law, even one about a call that it doesn't make.
 19. Every system can be saved and loaded, and then gives exactly the same answers, reads back the same, and accepts and refuses the same additions and changes. The work grows in step with the number of bodies.
+20. A change is refused as `:cycle` if the new parent is the body itself, or goes with it. That's checked right after the body's number.
+21. A change is refused as `:carried` if it would take a body that goes with it past the limit on depth, size or speed, and no other reason applies. The refusal names the limit, and not that body.
 
 ## Other rules
 - Crossings are judged at whole ticks, by the rounded distance. The closest point always falls on a tick, so no close pass is missed. With an odd period the farthest point falls between two ticks, and a distance that's only exceeded between them isn't crossed.
