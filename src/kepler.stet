@@ -179,9 +179,9 @@ fn Equation.refine(self, mean: Angle, first_guess: Angle) -> Solution {
 
 // Returns none if the step is half a turn or more, which would leave any bracket.
 fn newton_step(guess: Angle, miss: Int, slope: Fixed) -> Int? {
-  require slope > 0
+  require miss > Int.min_value()
 
-  if -slope < miss < slope { guess - fixed.div(miss, slope) } else { none }
+  if miss.abs() >= slope { none } else { guess - fixed.div(miss, slope) }
 }
 
 // Takes Newton's proposal if it's inside the bracket, and otherwise halves the bracket.
