@@ -207,6 +207,8 @@ pub proof fn loading_changes_no_answer(
   claim loaded.state_at(body, time, from) == system.state_at(body, time, from)
 
   saves_fix_every_body(loaded, system, numbers)
+
+  // The loaded system extends the saved one, by no bodies.
   adding_changes_no_answer(loaded, system, body, time, from)
 }
 

@@ -1,5 +1,5 @@
 // Claims that name each law and each call, in a game whose code needn't make any of those calls.
-// test/each_call.sh proves them beside each call in turn. Don't prune the laws that they cite.
+// test/each_call.sh proves them beside each call in turn.
 import orbits { Angles, Body, Elements, Orbit, System, degree, star }
 
 pub proof fn lone_laws(orbit: Orbit, time: Int, other: Int) {
@@ -8,6 +8,7 @@ pub proof fn lone_laws(orbit: Orbit, time: Int, other: Int) {
   claim orbit.state_at(time).velocity.y == orbit.state_at(other).velocity.y
   claim orbit.distance_at(orbit.elements.periapsis_time) <= orbit.distance_at(time)
 
+  // This is cited to test the law, so don't prune it.
   orbits.calls_agree(orbit, time)
   orbits.way_back_mirrors_way_out(orbit, time, other, 0)
   orbits.periapsis_is_closest(orbit, time)
@@ -26,6 +27,7 @@ pub proof fn views_cancel(system: System, body: Int, time: Int) {
   claim system.state_at(body, time, from: body).position
     .is_sum_of(system.state_at(body, time).position, system.state_at(star, time, body).position)
 
+  // This is cited to test the law, so don't prune it.
   orbits.views_add_up(system, body, star, body, time)
 }
 
@@ -94,5 +96,7 @@ pub proof fn loads_are_alike(system: System, loaded: System, numbers: [Int], orb
   claim loaded.state_at(1, 0) == system.state_at(1, 0)
 
   orbits.loading_changes_no_answer(loaded, system, numbers, 1, 0, star)
+
+  // This is cited to test the law, so don't prune it.
   orbits.loading_changes_no_refusal(loaded, system, numbers, 1, star, orbit)
 }

@@ -56,6 +56,7 @@ pub fn aim(system: System, ship: Int, target: Int, time: Int) -> Vector3 {
   claim succeeds
     and system.position_at(target, time).is_sum_of(result, system.position_at(ship, time))
 
+  // This is cited to test the law, so don't prune it.
   proof orbits.views_add_up(system, target, ship, star, time)
 
   // This is cited to test the law, so don't prune it.
@@ -144,6 +145,8 @@ pub fn saves_are_never_lost(system: System, orbit: Orbit, time: Int) -> Bool {
   var loaded = System.load(numbers)
   last = system.count() - 1
   proof orbits.loading_changes_no_answer(loaded, system, numbers, last, time, star)
+
+  // This is cited to test the law, so don't prune it.
   proof orbits.loading_changes_no_refusal(loaded, system, numbers, last, last, orbit)
   is_same = loaded.state_at(last, time) == system.state_at(last, time)
 
