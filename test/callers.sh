@@ -18,12 +18,14 @@ adding_a_body() {
   echo '}'
 }
 
-status=0
-in_new_game never_panics.stet stet prove <tests/callers/never_panics.stet || status=1
-in_new_game 'all the examples' stet prove <$examples || status=1
+in_new_game never_panics.stet stet prove <tests/callers/never_panics.stet &
+in_new_game 'all the examples' stet prove <$examples &
+wait
+
 for name in $(sed -n -E 's/^pub (proof )?fn ([a-z_]+)\(.*/\2/p' $examples); do
-  alone "$name" | in_new_game "$name, alone" stet prove || status=1
-  { alone "$name"; adding_a_body; } | in_new_game "$name, with a body" stet prove || status=1
+  alone "$name" | in_new_game "$name, alone" stet prove &
+  { alone "$name"; adding_a_body; } | in_new_game "$name, with a body" stet prove &
+  wait
 done
 
-exit $status
+all_passed

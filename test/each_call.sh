@@ -25,13 +25,13 @@ release_with_claims() {
   stet release
 }
 
-status=0
 for call in $calls; do
   only "$call" >"$scratch/main"
-  in_new_game "only $call" stet release <"$scratch/main" || status=1
+  in_new_game "only $call" stet release <"$scratch/main" &
   { echo 'must terminate'; cat "$scratch/main"; } |
-    in_new_game "only $call, which must terminate" stet release || status=1
-  in_new_game "only $call, with claims" release_with_claims <"$scratch/main" || status=1
+    in_new_game "only $call, which must terminate" stet release &
+  in_new_game "only $call, with claims" release_with_claims <"$scratch/main" &
+  wait
 done
 
-exit $status
+all_passed

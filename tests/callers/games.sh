@@ -17,8 +17,13 @@ in_new_game() (
   cp -R "$scratch/empty/." "$game"
   cd "$game"
   sed 's|^import orbits|import studio/orbits|' >src/main.stet
-  "$@" >"$game.log" 2>&1 || { echo "FAILED: $title"; cat "$game.log"; exit 1; }
+  "$@" >"$game.log" 2>&1 && exit
+  echo "FAILED: $title" | cat - "$game.log" | tee -a "$scratch/failures"
+  exit 1
 )
+
+# Waits for the games that were started with &, and fails if any game has.
+all_passed() { wait; [ ! -e "$scratch/failures" ]; }
 
 # release_prints LINE...: releases the game, and checks that it prints just these lines.
 release_prints() {
