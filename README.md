@@ -275,7 +275,7 @@ The rules are the claims in orbits.stet, crossing.stet, systems.stet, changes.st
 - You can use `must terminate` and `must only panic explicitly`, but not `must not panic`. Stet 55 refuses that one, and names overflow checks that only the package's claims rule out.
 - Your own claims can rest on the laws in laws.stet, and on the claims of `next_crossing`, `add`, `change`, `save` and `load`, whether or not your code makes those calls. If Stet says that a call isn't known to return, have your function make each call that the law compares.
 
-tests/callers/ has examples, which test/callers.sh proves one at a time, each in a new project.
+tests/callers/ has examples, which slow/each_claim.sh proves one at a time, each in a new project.
 
 ## What's only tested
 - The accuracy above, against a slow 90-bit model, on generated orbits and at the limits of every range. That includes the formulas that turn the solver's answer into a position, a velocity and a distance, and that the body goes counterclockwise.
@@ -284,5 +284,5 @@ tests/callers/ has examples, which test/callers.sh proves one at a time, each in
 - What a change costs. One test has 200,000 ships burn within its time limit, and bench/main.stet times a change beside an addition.
 - What saving and loading cost. One test does both for 200,000 ships within its time limit.
 - The words of each failure's message.
-- That a game can be released whichever calls it makes. For each call, test/each_call.sh releases a game that makes no other: plain, with `must terminate`, and with claims that cite every law. test/releases.sh releases this page's examples.
+- That a game can be released whichever calls it makes. For each call, slow/each_call.sh releases a game that makes no other: plain, with `must terminate`, and with claims that cite every law. test/releases.sh releases this page's examples.
 - That the bits are the same everywhere. Tests pin hashes of the answers, for the limits and for 3,000 orbits of every size, shape and period, and for 100 systems. test/targets.sh runs them as optimized native code, Wasm and JavaScript. No processor but x86-64 has been tried.

@@ -1,31 +1,13 @@
 #!/bin/sh
 # A program that adds the package proves its own claims by following the package's code and lemmas
-# again, and that can fail where the package's own proofs pass. It can also depend on what else the
-# program holds. So this proves each example alone, and then in a game that also adds a body.
+# again, and that can fail where the package's own proofs pass. So this proves such programs. The
+# scripts in slow/ try each of their parts alone.
 set -eu
 . tests/callers/games.sh
 
-examples=tests/callers/own_claims.stet
-
-alone() {
-  sed -n -E "/^import/p; /^pub (proof )?fn $1\(/,/^}/p" $examples
-  echo 'fn main() {}'
-}
-
-adding_a_body() {
-  echo 'pub fn found(edit system: System, elements: orbits.Elements) -> Int {'
-  echo '  system.add(star, Orbit(elements))'
-  echo '}'
-}
-
-in_new_game never_panics.stet stet prove <tests/callers/never_panics.stet &
-in_new_game 'all the examples' stet prove <$examples &
-wait
-
-for name in $(sed -n -E 's/^pub (proof )?fn ([a-z_]+)\(.*/\2/p' $examples); do
-  alone "$name" | in_new_game "$name, alone" stet prove &
-  { alone "$name"; adding_a_body; } | in_new_game "$name, with a body" stet prove &
-  wait
-done
-
-all_passed
+in_new_game never_panics.stet stet prove <tests/callers/never_panics.stet
+in_new_game own_claims.stet stet prove <tests/callers/own_claims.stet
+{
+  cat tests/callers/only_in_proofs.stet
+  echo 'fn main() { _ = Orbit(Elements { semi_major_axis: 1, eccentricity: 0, period: 1 }) }'
+} | in_new_game 'only_in_proofs.stet, making an orbit' stet prove

@@ -1,4 +1,4 @@
-// Each of the package's calls, on a line of its own. test/each_call.sh makes a game of each line.
+// Each of the package's calls, on a line of its own. slow/each_call.sh makes a game of each line.
 import orbits { Elements, Orbit, System }
 
 data Given { elements: Elements, orbit: Orbit, system: System, n: Int, numbers: List<Int> }

@@ -1,5 +1,5 @@
 // Claims that name each law and each call, in a game whose code needn't make any of those calls.
-// test/each_call.sh proves them beside each call in turn.
+// slow/each_call.sh proves them beside each call in turn.
 import orbits { Angles, Body, Elements, Orbit, System, degree, star }
 
 pub proof fn lone_laws(orbit: Orbit, time: Int, other: Int) {
