@@ -1,4 +1,4 @@
-import orbits { Crossing, Elements, EndOfTime, Orbit }
+import orbits { Crossing, Elements, EndOfTime, Orbit, State, Vector }
 import ./samples { AnyOrbit, Wide, corners, earth, halley }
 
 // The plain version looks at every tick of the next revolution.
@@ -113,6 +113,37 @@ test "a pass that lasts one tick isn't missed" {
   orbit = Orbit(Elements { semi_major_axis: 1 << 40, eccentricity: 999_999_999, period: 1_000 })
   expect orbit.next_crossing(2_000, 1) == Crossing { time: 1_000, direction: :inward }
   expect orbit.next_crossing(2_000, 1_000) == Crossing { time: 1_001, direction: :outward }
+}
+
+// Its distance runs from 500 to 1,500.
+fn oval(period: Int) -> Orbit {
+  Orbit(Elements { semi_major_axis: 1_000, eccentricity: 500_000_000, period })
+}
+
+test "a distance that's only exceeded between two ticks isn't crossed" {
+  expect [0, 1, 2].map(time => oval(3).distance_at(time)) == [500, 1_376, 1_376]
+  expect oval(3).next_crossing(1_450, 0) is none
+  expect oval(4).next_crossing(1_450, 0) == Crossing { time: 2, direction: :outward }
+  expect oval(4).next_crossing(1_450, 2) == Crossing { time: 3, direction: :inward }
+}
+
+test "grazing a distance at the closest point is a crossing, and at the farthest isn't" {
+  orbit = oval(40)
+  expect orbit.next_crossing(500, 0) == Crossing { time: 1, direction: :outward }
+  expect orbit.next_crossing(500, 1) == Crossing { time: 40, direction: :inward }
+  expect orbit.distance_at(20) == 1_500
+  expect orbit.next_crossing(1_500, 0) is none
+  expect orbit.next_crossing(1_499, 0) == Crossing { time: 20, direction: :outward }
+}
+
+test "a closest point that rounds to the origin crosses the distance 0" {
+  orbit = Orbit(Elements { semi_major_axis: 1_000, eccentricity: 999_999_999, period: 8 })
+  zero = Vector { x: 0, y: 0 }
+  expect orbit.state_at(0)
+    == State { position: zero, velocity: Vector { x: 0, y: 35_124_074 }, distance: 0 }
+  expect orbit.state_at(4)
+    == State { position: Vector { x: -2_000, y: 0 }, velocity: zero, distance: 2_000 }
+  expect orbit.next_crossing(0, 1) == Crossing { time: 8, direction: :inward }
 }
 
 test "a crossing after the end of time is a failure, and not a wrong date" {

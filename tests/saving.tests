@@ -91,6 +91,45 @@ test "a save that no system could have made is refused" {
   expect load_with(15, 1) fails :body(2)              // The velocity ticks differ.
 }
 
+// The save of some bodies with these parents, which are all on the same circle.
+fn circles_round(parents: [Int], size: Int, period: Int) -> List<Int> {
+  var numbers: List<Int> = [parents.size + 1]
+  for parent in parents { numbers.extend([parent, size, 0, period, 0, 1, 0, 0, 0]) }
+  numbers
+}
+
+test "a save with nine levels is refused at the body that loading had reached" {
+  expect System.load(circles_round([0, 1, 2, 3, 4, 5, 6, 7, 8], 1_000, 40)) fails :body(9)
+  expect System.load(circles_round([2, 3, 4, 5, 6, 7, 8, 9, 0], 1_000, 40)) fails :body(8)
+}
+
+test "a save's speeds add up over ancestors, and not over siblings" {
+  expect System.load(circles_round([star, star], 1 << 57, 1)) succeeds
+  expect System.load(circles_round([star, 1], 1 << 57, 1)) fails :body(2)
+}
+
+// What demo/save.stet saves.
+const demo_save = [3, 2, 1_000, 0, 40, 0, 1, 0, 0, 0, 0, 1_000_000, 0, 400, 0, 1, 0, 0, 0]
+
+test "a damaged save loads if it still describes a system" {
+  var damaged = demo_save
+  damaged[2] = 2_000
+  system = System.load(damaged)
+  expect system.save() == damaged[..]
+  expect seen(system, 1, 10) == "(987688, 158434, 0), (-2771, 15515, 0), 1000314"
+}
+
+test "a refusal leaves no mark on a save, and an angle is saved as it was given" {
+  var system = System.load(demo_save)
+  expect system.change(2, 1, large_circle()) fails :cycle
+  expect system.add(3, small_circle()) fails :parent
+  expect system.save() == demo_save[..]
+
+  system.change(1, star, small_circle(), degrees(-330, 0, 0))
+  expect system.save()
+    == [3, 0, 1_000, 0, 40, 0, 1, -330_000_000_000, 0, 0, 0, 1_000_000, 0, 400, 0, 1, 0, 0, 0]
+}
+
 test "each refusal of a save says what was wrong" {
   reasons: List<InvalidSave> = [:length, :body(2)]
   expect reasons.map(reason => "{reason}") == [
