@@ -152,14 +152,3 @@ fn System.carried_by(self, number: Int) -> List<Int> {
 
   found
 }
-
-// What a body's totals become when an ancestor's change.
-fn Totals.shifted(self, before: Totals, after: Totals) -> Totals {
-  proved require @is_within_limits(), before.is_within_limits(), after.is_within_limits()
-
-  Totals {
-    levels: @levels - before.levels + after.levels,
-    size: @size - before.size + after.size,
-    speed: @speed - before.speed + after.speed,
-  }
-}

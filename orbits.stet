@@ -18,6 +18,7 @@ part laws
 part saves
 part space
 part systems
+part totals
 part proofs/changes
 part proofs/crossing
 part proofs/phase

@@ -46,9 +46,6 @@ NoSuchBody is Shown {
   fn text(self) -> Text { "the system has no body {@number}" }
 }
 
-// Sums over a body and its ancestors. The speed has 62 bits after the point.
-data Totals { levels: Int = 0, size: Int = 0, speed: i128 = 0 }
-
 type Satellite { body: Body, orientation: Orientation, totals: Totals }
   claim @orientation == @body.angles.orientation()
   claim 1 <= @totals.levels <= max_levels
@@ -278,21 +275,3 @@ fn System.shares_velocity_ticks(self, orbit: Orbit) -> Bool {
 fn Angles.orientation(self) -> Orientation {
   Orientation(@inclination, @ascending_node, @periapsis_argument)
 }
-
-fn totals_in(satellites: [Satellite], number: Int) -> Totals {
-  require 0 <= number <= satellites.size
-
-  if number == star { Totals {} } else { satellites[number - 1].totals }
-}
-
-fn Totals.plus(self, orbit: Orbit) -> Totals {
-  Totals {
-    levels: @levels + 1,
-    size: @size + orbit.elements.semi_major_axis,
-    speed: @speed + orbit.top_speed,
-  }
-}
-
-fn Totals.is_too_deep(self) -> Bool { @levels > max_levels }
-fn Totals.is_too_large(self) -> Bool { @size > max_total_size }
-fn Totals.is_too_fast(self) -> Bool { @speed > i128(max_total_speed) * one }

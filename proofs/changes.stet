@@ -2,12 +2,6 @@
 
 part of orbits
 
-spec fn Totals.is_within_limits(self) -> Bool {
-  0 <= @levels <= max_levels
-    and 0 <= @size <= max_total_size
-    and 0 <= @speed <= max_total_speed * one
-}
-
 // The body's totals have room for its own orbit, on top of the other's totals.
 spec fn System.has_totals_below(self, body: Int, number: Int) -> Bool {
   require 0 < number < @count()
@@ -29,12 +23,6 @@ spec fn System.are_all_below(self, number: Int, bodies: [Int]) -> Bool {
       bodies.has(index + 1)
         == (satellite.body.parent == number or bodies.has(satellite.body.parent))
     }
-}
-
-spec fn Totals.is_shifted(self, earlier: Totals, before: Totals, after: Totals) -> Bool {
-  @levels == earlier.levels - before.levels + after.levels
-    and @size == earlier.size - before.size + after.size
-    and @speed == earlier.speed - before.speed + after.speed
 }
 
 // The totals of these bodies have been shifted, and nothing else has changed.
@@ -123,10 +111,6 @@ proof fn lineage_is_shifted(system: System, body: Int, number: Int, top: [Orbit]
   if body != number {
     lineage_is_shifted(system, system.satellites[body - 1].body.parent, number, top)
   }
-}
-
-spec fn Totals.are_of(self, chain: [Orbit]) -> Bool {
-  @levels == chain.size and @size == total_size(chain) and @speed == total_speed(chain)
 }
 
 proof fn shifted_totals_are_true(

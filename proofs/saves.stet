@@ -42,10 +42,6 @@ spec fn System.is_loosened(self, original: System) -> Bool {
   }
 }
 
-spec fn Totals.covers(self, chain: [Orbit]) -> Bool {
-  chain.size <= @levels and total_size(chain) <= @size and total_speed(chain) <= @speed
-}
-
 proof fn loading_loosens(system: System, original: System, numbers: [Int], next: Int) {
   require system.is_loaded_before(next, numbers), original.is_saved_as(numbers)
   claim system.is_loosened(original)

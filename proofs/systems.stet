@@ -9,14 +9,10 @@ spec fn Satellite.is_below(self, parent: Totals) -> Bool {
 }
 
 proof fn totals_are_true(system: System, number: Int) {
-  spec totals = totals_in(system.satellites, number)
-  spec chain = system.lineage(number)
-
   require 0 <= number < system.count()
   decreases system.level_of(number)
 
-  claim totals.levels == chain.size
-  claim totals.size == total_size(chain) and totals.speed == total_speed(chain)
+  claim totals_in(system.satellites, number).are_of(system.lineage(number))
 
   if number > 0 {
     totals_are_true(system, system.satellites[number - 1].body.parent)
