@@ -49,9 +49,7 @@ pub fn System.change(edit self, number: Int, parent: Int, orbit: Orbit, angles: 
   before = totals_in(@satellites, number)
   shifted = carried.map(moon => totals_in(@satellites, moon).shifted(before, changed.totals))
   proof shifted_totals_are_true(self, number, carried, shifted, changed)
-  if shifted.any(totals => totals.is_too_deep()) { fail :carried(:depth) }
-  if shifted.any(totals => totals.is_too_large()) { fail :carried(:size) }
-  if shifted.any(totals => totals.is_too_fast()) { fail :carried(:speed) }
+  check_limits(shifted) catch limit { fail :carried(limit) }
 
   spec earlier = self
   @moons.move(number, parent)

@@ -132,10 +132,10 @@ fn System.satellite_for(self, parent: Int, orbit: Orbit, angles: Angles) -> Sate
 
   proof totals_are_true(self, parent)
   totals = totals_in(@satellites, parent).plus(orbit)
-  if totals.is_too_deep() { fail :depth }
-  if not @shares_velocity_ticks(orbit) { fail :velocity_ticks }
-  if totals.is_too_large() { fail :size }
-  if totals.is_too_fast() { fail :speed }
+
+  // Of the limits, only depth is named ahead of the velocity ticks.
+  if not totals.is_too_deep() and not @shares_velocity_ticks(orbit) { fail :velocity_ticks }
+  check_limits([totals])
 
   Satellite { body: Body { parent, orbit, angles }, orientation: angles.orientation(), totals }
 }

@@ -31,6 +31,13 @@ fn Totals.shifted(self, before: Totals, after: Totals) -> Totals {
   }
 }
 
+// Fails with the first limit, in README.md's order, that any of these bodies is past.
+fn check_limits(bodies: [Totals]) fails Refused {
+  if bodies.any(totals => totals.is_too_deep()) { fail :depth }
+  if bodies.any(totals => totals.is_too_large()) { fail :size }
+  if bodies.any(totals => totals.is_too_fast()) { fail :speed }
+}
+
 fn Totals.is_too_deep(self) -> Bool { @levels > max_levels }
 fn Totals.is_too_large(self) -> Bool { @size > max_total_size }
 fn Totals.is_too_fast(self) -> Bool { @speed > i128(max_total_speed) * one }
