@@ -58,10 +58,6 @@ pub proof fn views_add_up(system: System, a: Int, b: Int, c: Int, time: Time) {
   claim whole.velocity.is_sum_of(first.velocity, second.velocity)
 }
 
-pub spec fn Vector3.is_sum_of(self, first: Vector3, second: Vector3) -> Bool {
-  @x == first.x + second.x and @y == first.y + second.y and @z == first.z + second.z
-}
-
 // What's proved of a system's states therefore holds for the other two questions.
 pub proof fn questions_agree(system: System, body: Int, time: Time, from: Int) {
   require 0 <= body < system.count(), 0 <= from < system.count()

@@ -19,6 +19,8 @@ part saves
 part space
 part systems
 part totals
+part specs/changes
+part specs/systems
 part proofs/changes
 part proofs/crossing
 part proofs/phase

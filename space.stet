@@ -86,10 +86,3 @@ fn Vector3.length(self) -> Int {
   proof square_length_fits(self)
   fixed.nearest_sqrt(i128(@x) * @x + i128(@y) * @y + i128(@z) * @z)
 }
-
-// The true length is less than half a unit from this one. Doubling both keeps the numbers whole.
-pub spec fn Vector3.has_nearest_length(self, length: Int) -> Bool {
-  square = 4 * (@x * @x + @y * @y + @z * @z)
-  (below, above) = (2 * length - 1, 2 * length + 1)
-  length >= 0 and (length == 0 or below * below < square) and square < above * above
-}

@@ -64,14 +64,6 @@ pub type System { satellites: List<Satellite>, moons: Moons }
     @moons.parent_of(index + 1) == satellite.body.parent
   }
 
-spec fn have_same_velocity_ticks(satellites: [Satellite]) -> Bool {
-  opaque
-
-  every satellite in satellites {
-    satellite.body.orbit.elements.velocity_ticks == satellites[0].body.orbit.elements.velocity_ticks
-  }
-}
-
 // A system that has only its star.
 pub fn System.new() -> System {
   claim result.count() == 1
@@ -138,46 +130,6 @@ fn System.satellite_for(self, parent: Int, orbit: Orbit, angles: Angles) -> Sate
   check_limits([totals])
 
   Satellite { body: Body { parent, orbit, angles }, orientation: angles.orientation(), totals }
-}
-
-// README.md's refusals in the order of its table.
-spec fn System.first_refusal(self, parent: Int, orbit: Orbit) -> Refused? {
-  if parent < 0 or parent >= @count() { return :parent }
-
-  above = @lineage(parent)
-  ticks = orbit.elements.velocity_ticks
-  if above.size + 1 > 8 { return :depth }
-  if @count() > 1 and @satellites[0].body.orbit.elements.velocity_ticks != ticks {
-    return :velocity_ticks
-  }
-
-  if total_size(above + [orbit]) > 1 << 60 { return :size }
-  if total_speed(above + [orbit]) > (1 << 60) * one { return :speed }
-  none
-}
-
-// The orbits that lead from the star down to a body.
-spec fn System.lineage(self, number: Int) -> [Orbit] {
-  require 0 <= number < @count()
-  decreases @level_of(number)
-
-  if number == 0 { return [] }
-  body = @satellites[number - 1].body
-  @lineage(body.parent) + [body.orbit]
-}
-
-spec fn total_size(chain: [Orbit]) -> Int { chain.sum(orbit => orbit.elements.semi_major_axis) }
-spec fn total_speed(chain: [Orbit]) -> Int { chain.sum(orbit => orbit.top_speed) }
-
-// The body with this number was last given this parent, orbit and angles.
-pub spec fn System.holds(self, number: Int, body: Body) -> Bool {
-  0 < number < @count() and identical(@satellites[number - 1].body, body)
-}
-
-// It has all the bodies of the earlier system, unchanged and with the same numbers.
-pub spec fn System.extends(self, earlier: System) -> Bool {
-  earlier.count() <= @count()
-    and every index, satellite in earlier.satellites { identical(@satellites[index], satellite) }
 }
 
 // A body's position, velocity and distance at a time, as seen from another.

@@ -2,12 +2,6 @@
 
 part of orbits
 
-spec fn Satellite.is_below(self, parent: Totals) -> Bool {
-  @totals.levels == parent.levels + 1
-    and @totals.size == parent.size + @body.orbit.elements.semi_major_axis
-    and @totals.speed == parent.speed + @body.orbit.top_speed
-}
-
 proof fn totals_are_true(system: System, number: Int) {
   require 0 <= number < system.count()
   decreases system.level_of(number)
