@@ -63,29 +63,3 @@ pub fn System.change(edit self, number: Int, parent: Int, orbit: Orbit, angles: 
   @satellites[number - 1] = changed
   proof totals_stay_true(earlier, with_old_body, @satellites, carried, number, changed)
 }
-
-// A body's moons, and their moons, and so on.
-fn System.carried_by(self, number: Int) -> List<Int> {
-  require 0 < number < @count()
-  claim @are_all_below(number, result)
-  claim terminates
-
-  var found = List<Int>(), generation = @moons.of([number])
-  for depth in 0..max_levels {
-    invariant every body in found { @has_totals_below(body, number) }
-    invariant every body in generation {
-      @has_totals_below(body, number) and @level_of(body) == @level_of(number) + 1 + depth
-    }
-
-    invariant every index, satellite in @satellites {
-      (found.has(index + 1) or generation.has(index + 1))
-        == (satellite.body.parent == number or found.has(satellite.body.parent))
-    }
-
-    if generation.is_empty() { break }
-    found.extend(generation)
-    generation = @moons.of(generation)
-  }
-
-  found
-}

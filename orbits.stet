@@ -15,6 +15,7 @@ must be proved
 part changes
 part crossing
 part laws
+part satellites
 part saves
 part space
 part systems
