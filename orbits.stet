@@ -21,6 +21,7 @@ part space
 part systems
 part totals
 part specs/changes
+part specs/saves
 part specs/systems
 part proofs/changes
 part proofs/crossing

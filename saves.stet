@@ -88,57 +88,27 @@ pub fn System.load(numbers: [Int]) -> System fails InvalidSave {
   system
 }
 
-// These are the numbers for this system, in README.md's order.
-pub spec fn System.is_saved_as(self, numbers: [Int]) -> Bool {
-  numbers.size == 1 + 9 * @satellites.size
-    and numbers[0] == @count()
-    and every index, satellite in @satellites { satellite.body.is_saved_at(numbers, index + 1) }
-}
-
-spec fn Body.is_saved_at(self, numbers: [Int], number: Int) -> Bool {
-  require 1 <= number, 9 * number < numbers.size
-
-  numbers[9 * number - 8] == @parent and @has_saved_orbit(numbers, number)
-}
-
-spec fn Body.has_saved_orbit(self, numbers: [Int], number: Int) -> Bool {
-  require 1 <= number, 9 * number < numbers.size
-
-  @orbit.elements.are_saved_at(numbers, number)
-    and numbers[9 * number - 2] == @angles.inclination
-    and numbers[9 * number - 1] == @angles.ascending_node
-    and numbers[9 * number] == @angles.periapsis_argument
-}
-
-spec fn Elements.are_saved_at(self, numbers: [Int], number: Int) -> Bool {
-  require 1 <= number, 9 * number < numbers.size
-
-  numbers[9 * number - 7] == @semi_major_axis
-    and numbers[9 * number - 6] == @eccentricity
-    and numbers[9 * number - 5] == @period
-    and numbers[9 * number - 4] == @periapsis_time
-    and numbers[9 * number - 3] == @velocity_ticks
-}
-
 data SavedBody { parent: Int, elements: Elements, angles: Angles }
 
 fn saved_body(numbers: [Int], number: Int) -> SavedBody {
   require 1 <= number and number * numbers_per_body < numbers.size
 
-  at = 1 + (number - 1) * numbers_per_body
+  start = 1 + (number - 1) * numbers_per_body
+  [
+    parent,
+    semi_major_axis,
+    eccentricity,
+    period,
+    periapsis_time,
+    velocity_ticks,
+    inclination,
+    ascending_node,
+    periapsis_argument,
+  ] = numbers[start..start + numbers_per_body] else never
+
   SavedBody {
-    parent: numbers[at],
-    elements: Elements {
-      semi_major_axis: numbers[at + 1],
-      eccentricity: numbers[at + 2],
-      period: numbers[at + 3],
-      periapsis_time: numbers[at + 4],
-      velocity_ticks: numbers[at + 5],
-    },
-    angles: Angles {
-      inclination: numbers[at + 6],
-      ascending_node: numbers[at + 7],
-      periapsis_argument: numbers[at + 8],
-    },
+    parent,
+    elements: Elements { semi_major_axis, eccentricity, period, periapsis_time, velocity_ticks },
+    angles: Angles { inclination, ascending_node, periapsis_argument },
   }
 }

@@ -27,9 +27,10 @@ proof fn elements_fix_the_orbit(orbit: Orbit, twin: Orbit) {
 // Each body that's there has its saved orbit and angles. Those before `next` have their saved
 // parents, and the rest go round the star.
 spec fn System.is_loaded_before(self, next: Int, numbers: [Int]) -> Bool {
-  9 * @satellites.size < numbers.size and every index, satellite in @satellites {
+  save_size(@count()) <= numbers.size and every index, satellite in @satellites {
     satellite.body.has_saved_orbit(numbers, index + 1)
-      and satellite.body.parent == if index + 1 < next { numbers[9 * index + 1] } else { star }
+      and satellite.body.parent
+        == if index + 1 < next { saved_field(numbers, index + 1, :parent) } else { star }
   }
 }
 
@@ -125,7 +126,7 @@ proof fn original_parent_is_accepted(system: System, original: System, number: I
 proof fn saved_bodies_can_be_added(system: System, numbers: [Int], elements: Elements) {
   spec number = system.count()
 
-  require system.is_loaded_before(1, numbers), 9 * number < numbers.size
+  require system.is_loaded_before(1, numbers), has_fields_of(numbers, number)
   require elements.are_saved_at(numbers, number)
 
   claim every original: System {
@@ -142,13 +143,13 @@ proof fn saved_bodies_can_be_added(system: System, numbers: [Int], elements: Ele
 
 proof fn saved_bodies_can_be_moved(system: System, numbers: [Int], number: Int) {
   require system.is_loaded_before(number, numbers), 0 < number < system.count()
-  require numbers.size == 1 + 9 * system.satellites.size
+  require numbers.size == save_size(system.count())
 
   claim every original: System {
     if original.is_saved_as(numbers) {
       system.first_change_refusal(
         number,
-        numbers[9 * number - 8],
+        saved_field(numbers, number, :parent),
         system.satellites[number - 1].body.orbit,
       ) is none
     }
