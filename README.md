@@ -268,7 +268,7 @@ Of a system, after any additions and changes:
 - Its save has the numbers listed above, and always loads. The loaded system has the same count and the same bodies, gives the same answers, and has the same reason, or none, to refuse any addition or change.
 - Any other list of numbers is refused. Which reason is given is only tested.
 
-The rules are the claims in orbits.stet, crossing.stet, systems.stet, changes.stet, saves.stet, laws.stet, proved.stet and src/kepler.stet, and the reasons are in proofs/ and src/proofs/. The solver's tables of sines and of first guesses aren't proved right. The build checks each entry for just what the proofs need.
+The rules are the claims in orbits.stet, crossing.stet, systems.stet, changes.stet, saves.stet, laws.stet and src/kepler.stet, and the reasons are in proofs/ and src/proofs/. The solver's tables of sines and of first guesses aren't proved right. The build checks each entry for just what the proofs need.
 
 ### Proofs in your own program
 - To prove that your own function can't panic in this package, give it `claim never panics`.

@@ -6,6 +6,40 @@ part of orbits
 // proof wouldn't know that a lemma can pass its time on to the package's code.
 type Time = Int where Int.min_value() <= it <= Int.max_value()
 
+// Two times that are a whole number of periods apart give exactly the same answers.
+pub proof fn periods_repeat(orbit: Orbit, time: Time, later: Time, revolutions: Int) {
+  spec period = orbit.elements.period
+
+  require later == time + revolutions * period
+
+  claim orbit.position_at(later) == orbit.position_at(time)
+  claim orbit.distance_at(later) == orbit.distance_at(time)
+  claim orbit.state_at(later) == orbit.state_at(time)
+
+  prove later.floor_mod(period) == time.floor_mod(period)
+}
+
+// Seen from its parent, a body has exactly the same state after any whole number of its periods.
+pub proof fn periods_repeat_from_parent(
+  system: System,
+  number: Int,
+  body: Body,
+  time: Time,
+  later: Time,
+  revolutions: Int,
+) {
+  spec period = body.orbit.elements.period
+
+  require system.holds(number, body), later == time + revolutions * period
+
+  claim system.state_at(number, later, body.parent) == system.state_at(number, time, body.parent)
+
+  prove later.floor_mod(period) == time.floor_mod(period)
+  prove body.orbit.phase_at(later) == body.orbit.phase_at(time)
+  parent_sees_one_orbit(system, number, body, time)
+  parent_sees_one_orbit(system, number, body, later)
+}
+
 // The way back is the exact mirror image of the way out. These two times are equally far from a
 // periapsis, or from the farthest point, on either side of it.
 pub proof fn way_back_mirrors_way_out(orbit: Orbit, time: Time, other: Time, revolutions: Int) {
@@ -123,27 +157,6 @@ pub proof fn history_leaves_no_trace(
   // Each is just its one turned orbit.
   parent_sees_one_orbit(system, number, body, time)
   parent_sees_one_orbit(other_system, other, twin, time)
-}
-
-// Seen from its parent, a body has exactly the same state after any whole number of its periods.
-pub proof fn periods_repeat_from_parent(
-  system: System,
-  number: Int,
-  body: Body,
-  time: Time,
-  later: Time,
-  revolutions: Int,
-) {
-  spec period = body.orbit.elements.period
-
-  require system.holds(number, body), later == time + revolutions * period
-
-  claim system.state_at(number, later, body.parent) == system.state_at(number, time, body.parent)
-
-  prove later.floor_mod(period) == time.floor_mod(period)
-  prove body.orbit.phase_at(later) == body.orbit.phase_at(time)
-  parent_sees_one_orbit(system, number, body, time)
-  parent_sees_one_orbit(system, number, body, later)
 }
 
 // Seen from its parent, a body with no angles has exactly its flat orbit's position and velocity.

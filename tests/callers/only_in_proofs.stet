@@ -14,6 +14,13 @@ pub proof fn lone_laws(orbit: Orbit, time: Int, other: Int) {
   orbits.periapsis_is_closest(orbit, time)
 }
 
+pub proof fn laps_are_alike(orbit: Orbit) {
+  claim orbit.state_at(orbit.elements.period) == orbit.state_at(0)
+
+  // This is cited to test the law, so don't prune it.
+  orbits.periods_repeat(orbit, 0, orbit.elements.period, 1)
+}
+
 pub proof fn crossings_are_later(orbit: Orbit, distance: Int, now: Int) {
   claim if orbit.next_crossing(distance, now) returns some(crossing) { crossing.time > now }
 }

@@ -9,6 +9,14 @@ pub fn range(orbit: Orbit, time: Int) -> Int {
   orbit.distance_at(time)
 }
 
+pub fn skip_laps(orbit: Orbit, time: Int, later: Int, laps: Int) -> State {
+  proved require later == time + laps * orbit.elements.period
+  claim result == orbit.state_at(time)
+
+  proof orbits.periods_repeat(orbit, time, later, laps)
+  orbit.state_at(later)
+}
+
 pub fn reflect(orbit: Orbit, time: Int, other: Int) -> State {
   proved require time + other == 2 * orbit.elements.periapsis_time
   claim result.position.y == -orbit.state_at(time).position.y
