@@ -72,10 +72,6 @@ pub fn Orbit.next_crossing(self, distance: Int, after: Int) -> Crossing? fails E
   Crossing { time, direction }
 }
 
-spec fn Orbit.is_on_same_side(self, distance: Int, time: Time, other: Time) -> Bool {
-  (@distance_at(time) <= distance) == (@distance_at(other) <= distance)
-}
-
 // The estimate and its neighbors nearly always settle a search. Halving does the rest if they
 // don't.
 const probes_near_estimate = 3
@@ -83,11 +79,7 @@ const probes_near_estimate = 3
 // Searches the way out, along which the distance never falls. Returns none if the body is always on
 // one side. Each tick is judged by the code behind distance_at, so the two always agree.
 fn Orbit.first_phase_beyond(self, distance: Int) -> Int? {
-  claim if result is some(phase) {
-    1 <= phase <= @elements.period / 2
-      and @distance_in_phase(phase - 1) <= distance < @distance_in_phase(phase)
-  }
-
+  claim if result is some(phase) { @leaves_at(distance, phase) }
   claim if result is none {
     distance < @distance_in_phase(0) or @distance_in_phase(@elements.period / 2) <= distance
   }

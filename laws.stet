@@ -2,10 +2,6 @@
 
 part of orbits
 
-// Any time that a call can be given. A lemma's Ints have no limits, so without this type a caller's
-// proof wouldn't know that a lemma can pass its time on to the package's code.
-type Time = Int where Int.min_value() <= it <= Int.max_value()
-
 // Two times that are a whole number of periods apart give exactly the same answers.
 pub proof fn periods_repeat(orbit: Orbit, time: Time, later: Time, revolutions: Int) {
   spec period = orbit.elements.period

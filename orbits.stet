@@ -21,6 +21,7 @@ part space
 part systems
 part totals
 part specs/changes
+part specs/orbits
 part specs/saves
 part specs/systems
 part proofs/changes
@@ -141,24 +142,6 @@ pub fn Orbit.new(elements: Elements) -> Orbit fails Unsupported {
     angle_per_tick: (i128(1) << 126) / period,
     first_periapsis: periapsis_time.floor_mod(period),
   }
-}
-
-// README.md's limits in the order of its table, apart from the one on speed.
-spec fn first_out_of_range(elements: Elements) -> Unsupported? {
-  if elements.semi_major_axis < 1 or elements.semi_major_axis > 1 << 62 { return :size }
-  if elements.eccentricity < 0 or elements.eccentricity > 999_999_999 { return :eccentricity }
-  if elements.period < 1 or elements.period > 1 << 56 { return :period }
-  if elements.velocity_ticks < 1 { return :velocity_ticks }
-  none
-}
-
-// The top speed is 2 pi a / period * sqrt((1 + e) / (1 - e)). This compares squares, so it's exact
-// but for pi, which has 18 decimal places.
-spec fn is_faster_than(elements: Elements, speed: Int) -> Bool {
-  circle = 2 * 3_141_592_653_589_793_238 * elements.semi_major_axis * elements.velocity_ticks
-  allowed = 1_000_000_000_000_000_000 * speed * elements.period
-  circle * circle * (1_000_000_000 + elements.eccentricity)
-    > allowed * allowed * (1_000_000_000 - elements.eccentricity)
 }
 
 // A circular orbit covers 2 pi a in a period. Returns none if the top speed is over max_speed.

@@ -32,7 +32,7 @@ fn Orbit.turned_position(self, place: Place, axes: Orientation) -> Vector3 {
   y = if place.is_returning { -across } else { across }
   size = i128(@elements.semi_major_axis) * one
   proof position_shares_are_short(self, place.halves)
-  proof parts_are_within(size, axes, x, y, one / 10 * 23)
+  proof scaled_coordinates_are_within(size, axes, x, y, one / 10 * 23)
   Vector3 {
     x: fixed.mul_long(size, axes.x.coordinate(x, y)),
     y: fixed.mul_long_symmetric(size, axes.y.coordinate(x, y)),
@@ -47,7 +47,7 @@ fn Orbit.turned_velocity(self, place: Place, axes: Orientation) -> Vector3 {
 
   (leftward, y) = @velocity_shares(place.halves)
   x = if place.is_returning { leftward } else { -leftward }
-  proof parts_are_within(@top_speed, axes, x, y, 3 * one)
+  proof scaled_coordinates_are_within(@top_speed, axes, x, y, 3 * one)
   Vector3 {
     x: fixed.mul_long_symmetric(@top_speed, axes.x.coordinate(x, y)),
     y: fixed.mul_long(@top_speed, axes.y.coordinate(x, y)),

@@ -61,12 +61,6 @@ proof fn distance_is_between_ends(orbit: Orbit, time: Time) {
   distance_never_falls(orbit, orbit.outward_phase(time), last)
 }
 
-// The body changes sides at this phase of the way out.
-spec fn Orbit.leaves_at(self, distance: Int, phase: Int) -> Bool {
-  1 <= phase <= @elements.period / 2
-    and @distance_in_phase(phase - 1) <= distance < @distance_in_phase(phase)
-}
-
 proof fn side_follows_phase(orbit: Orbit, distance: Int, leaves: Int, time: Time) {
   require orbit.leaves_at(distance, leaves)
   claim (orbit.distance_at(time) > distance)

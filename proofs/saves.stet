@@ -2,19 +2,6 @@
 
 part of orbits
 
-// The rest of an orbit is worked out from its elements.
-spec fn follows_from(elements: Elements, aspect: Int, circular_speed: Int, top_speed: Int) -> Bool {
-  opaque
-
-  (scale, e) = (eccentricity_scale, elements.eccentricity)
-  first_out_of_range(elements) is none
-    and aspect == fixed.sqrt_of_ratio(scale * scale - e * e, scale * scale)
-    and circular_speed == fixed.sqrt_of_ratio(scale - e, scale + e)
-    and 0 < circular_speed <= one
-    and top_speed_of(elements, circular_speed) is some(speed)
-    and speed == top_speed
-}
-
 proof fn elements_make_the_orbit(orbit: Orbit) {
   claim Orbit(orbit.elements) returns again and identical(again, orbit)
 }

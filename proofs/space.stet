@@ -44,7 +44,7 @@ proof fn position_shares_are_short(orbit: Orbit, halves: Halves) {
   }
 }
 
-proof fn parts_are_within(wide: Int, axes: Orientation, x: Int, y: Int, most: Int) {
+proof fn scaled_coordinates_are_within(wide: Int, axes: Orientation, x: Int, y: Int, most: Int) {
   spec along_x = axes.x.coordinate(x, y).abs()
   spec along_y = axes.y.coordinate(x, y).abs()
   spec along_z = axes.z.coordinate(x, y).abs()
