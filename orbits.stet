@@ -251,8 +251,11 @@ inline fn Orbit.position_shares(self, halves: Halves) -> (Fixed, Fixed) {
 
 fn Orbit.velocity_of(self, place: Place) -> Vector {
   (leftward, upward) = @velocity_shares(place.halves)
-  x = fixed.mul_wide(@top_speed, leftward)
-  Vector { x: if place.is_returning { x } else { -x }, y: fixed.mul_wide(@top_speed, upward) }
+  x = fixed.mul_wide_by_fixed(@top_speed, leftward)
+  Vector {
+    x: if place.is_returning { x } else { -x },
+    y: fixed.mul_wide_by_fixed(@top_speed, upward),
+  }
 }
 
 // On the way out, as fractions of the top speed, x falls at circular_speed sin E / (1 - e cos E),

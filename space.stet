@@ -34,9 +34,9 @@ fn Orbit.turned_position(self, place: Place, axes: Orientation) -> Vector3 {
   proof position_shares_are_short(self, place.halves)
   proof scaled_coordinates_are_within(size, axes, x, y, one / 10 * 23)
   Vector3 {
-    x: fixed.mul_long(size, axes.x.coordinate(x, y)),
-    y: fixed.mul_long_symmetric(size, axes.y.coordinate(x, y)),
-    z: fixed.mul_long_symmetric(size, axes.z.coordinate(x, y)),
+    x: fixed.mul_wide_by_wide(size, axes.x.coordinate(x, y)),
+    y: fixed.mul_wide_by_wide_symmetric(size, axes.y.coordinate(x, y)),
+    z: fixed.mul_wide_by_wide_symmetric(size, axes.z.coordinate(x, y)),
   }
 }
 
@@ -49,9 +49,9 @@ fn Orbit.turned_velocity(self, place: Place, axes: Orientation) -> Vector3 {
   x = if place.is_returning { leftward } else { -leftward }
   proof scaled_coordinates_are_within(@top_speed, axes, x, y, 3 * one)
   Vector3 {
-    x: fixed.mul_long_symmetric(@top_speed, axes.x.coordinate(x, y)),
-    y: fixed.mul_long(@top_speed, axes.y.coordinate(x, y)),
-    z: fixed.mul_long(@top_speed, axes.z.coordinate(x, y)),
+    x: fixed.mul_wide_by_wide_symmetric(@top_speed, axes.x.coordinate(x, y)),
+    y: fixed.mul_wide_by_wide(@top_speed, axes.y.coordinate(x, y)),
+    z: fixed.mul_wide_by_wide(@top_speed, axes.z.coordinate(x, y)),
   }
 }
 

@@ -81,8 +81,8 @@ proof fn no_angles_keep_position(orbit: Orbit, place: Place) {
   (x, across) = orbit.position_shares(place.halves)
   size = orbit.elements.semi_major_axis
   orientation.no_angles_keep_a_point(x, if place.is_returning { -across } else { across })
-  prove fixed.long_product(size * one, x) == fixed.mul(x, size)
-  prove fixed.long_product(size * one, across) == fixed.mul(across, size)
+  prove fixed.wide_product(size * one, x) == fixed.mul(x, size)
+  prove fixed.wide_product(size * one, across) == fixed.mul(across, size)
 }
 
 proof fn no_angles_keep_velocity(orbit: Orbit, place: Place) {
@@ -96,6 +96,6 @@ proof fn no_angles_keep_velocity(orbit: Orbit, place: Place) {
   (leftward, y) = orbit.velocity_shares(place.halves)
   prove leftward >= 0
   orientation.no_angles_keep_a_point(if place.is_returning { leftward } else { -leftward }, y)
-  fixed.wide_product_is_long(orbit.top_speed, leftward)
-  fixed.wide_product_is_long(orbit.top_speed, y)
+  fixed.fixed_factor_gives_wide_product(orbit.top_speed, leftward)
+  fixed.fixed_factor_gives_wide_product(orbit.top_speed, y)
 }

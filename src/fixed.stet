@@ -1,5 +1,6 @@
 // Fixed-point numbers with 62 bits after the point, held in an Int. Products are 128 bits wide
-// until they're rounded.
+// until they're rounded. A wide number has the same 62 bits after the point, and is held in an
+// i128.
 
 must not panic
 
@@ -22,9 +23,9 @@ pub fn mul(number: Int, factor: Fraction) -> Int {
   round(i128(number) * factor)
 }
 
-// Scales a wide number, from 0 to 2^62 with 62 more bits after the point, and rounds to a whole
-// one.
-pub fn mul_wide(wide: i128, factor: Fixed) -> Int {
+// Scales a wide number from 0 to 2^62 by a Fixed, and rounds to a whole one. A lone orbit's top
+// speed needs all of that range.
+pub fn mul_wide_by_fixed(wide: i128, factor: Fixed) -> Int {
   require 0 <= wide <= i128(one) * one
   claim result.abs() <= factor.abs()
 
@@ -32,10 +33,12 @@ pub fn mul_wide(wide: i128, factor: Fixed) -> Int {
   round(i128(whole) * factor + mul(factor, Int(u64.wrap(wide) % one)))
 }
 
-// The same as mul_wide, for a quarter of its range of numbers and a factor from -5 to 5.
-pub fn mul_long(wide: i128, factor: i128) -> Int {
+// Scales a wide number from 0 to 2^60 by a wide factor from -5 to 5. A turned orbit needs this,
+// since its factors can be too large for a Fixed. Neither function's range covers the other's, and
+// they give the same bits where the ranges overlap.
+pub fn mul_wide_by_wide(wide: i128, factor: i128) -> Int {
   require 0 <= wide <= i128(one / 4) * one, -i128(one) * 5 <= factor <= i128(one) * 5
-  claim result == long_product(wide, factor)
+  claim result == wide_product(wide, factor)
   claim (result.abs() - 1) * one * one <= wide * factor.abs()
 
   whole = Int(wide >> fraction_bits)
@@ -44,17 +47,17 @@ pub fn mul_long(wide: i128, factor: i128) -> Int {
 }
 
 // The same, but ties go away from zero.
-pub fn mul_long_symmetric(wide: i128, factor: i128) -> Int {
+pub fn mul_wide_by_wide_symmetric(wide: i128, factor: i128) -> Int {
   require 0 <= wide <= i128(one / 4) * one, -i128(one) * 5 <= factor <= i128(one) * 5
-  claim result == if factor < 0 { -long_product(wide, -factor) } else { long_product(wide, factor) }
+  claim result == if factor < 0 { -wide_product(wide, -factor) } else { wide_product(wide, factor) }
   claim (result.abs() - 1) * one * one <= wide * factor.abs()
 
-  magnitude = mul_long(wide, factor.abs())
+  magnitude = mul_wide_by_wide(wide, factor.abs())
   if factor < 0 { -magnitude } else { magnitude }
 }
 
 // A product that's rounded twice: to 62 bits after the point, and then to a whole number.
-pub spec fn long_product(wide: Int, factor: Int) -> Int {
+pub spec fn wide_product(wide: Int, factor: Int) -> Int {
   opaque
   ((wide * factor + one / 2).floor_div(one) + one / 2).floor_div(one)
 }

@@ -9,22 +9,26 @@ test "a product is rounded to the nearest" {
 
 test "a wide number's fraction counts before it's rounded" {
   ten_and_a_half = i128(one) * 21 / 2
-  expect mul_wide(ten_and_a_half, one / 4 * 7) == 18
-  expect mul_wide(ten_and_a_half, -one / 4 * 7) == -18
-  expect mul_wide(i128(one) * one, -one) == -one
+  expect mul_wide_by_fixed(ten_and_a_half, one / 4 * 7) == 18
+  expect mul_wide_by_fixed(ten_and_a_half, -one / 4 * 7) == -18
+  expect mul_wide_by_fixed(i128(one) * one, -one) == -one
 }
 
-test "mul_long agrees with mul_wide" (whole: Fraction, fraction: Fraction, factor: Fraction) {
+test "mul_wide_by_wide agrees with mul_wide_by_fixed" (
+  whole: Fraction,
+  fraction: Fraction,
+  factor: Fraction,
+) {
   wide = min(i128(whole / 4) * one + fraction, i128(one / 4) * one)
   sign = each(1, -1)
-  expect mul_long(wide, sign * factor) == mul_wide(wide, sign * factor)
-  expect mul_long_symmetric(wide, sign * factor) == sign * mul_wide(wide, factor)
+  expect mul_wide_by_wide(wide, sign * factor) == mul_wide_by_fixed(wide, sign * factor)
+  expect mul_wide_by_wide_symmetric(wide, sign * factor) == sign * mul_wide_by_fixed(wide, factor)
 }
 
-test "a long factor may be too large for a Fixed" {
+test "a wide factor may be too large for a Fixed" {
   minus_four_and_a_half = i128(one / 2) * -9
-  expect mul_long(one, minus_four_and_a_half) == -4
-  expect mul_long_symmetric(one, minus_four_and_a_half) == -5
+  expect mul_wide_by_wide(one, minus_four_and_a_half) == -4
+  expect mul_wide_by_wide_symmetric(one, minus_four_and_a_half) == -5
 }
 
 test div {

@@ -1,4 +1,4 @@
-// Why wide_sqrt is exact, and why mul_wide and mul_long agree.
+// Why wide_sqrt is exact, and why mul_wide_by_fixed and mul_wide_by_wide agree.
 
 part of fixed
 
@@ -22,7 +22,7 @@ proof fn newton_step_lands(square: Int, rough: Int, step: Int, root: Int) {
   claim (root - 1) * (root - 1) <= square < (root + 1) * (root + 1)
 }
 
-pub proof fn wide_product_is_long(wide: i128, factor: Fixed) {
+pub proof fn fixed_factor_gives_wide_product(wide: i128, factor: Fixed) {
   require 0 <= wide <= one * one, -2 * one <= factor < 2 * one
-  claim mul_wide(wide, factor) == long_product(wide, factor)
+  claim mul_wide_by_fixed(wide, factor) == wide_product(wide, factor)
 }
