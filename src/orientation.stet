@@ -18,9 +18,13 @@ type Cosine = Int where -one / 8 * 9 <= it <= one / 8 * 9
 pub type Axis { x: Cosine, y: Cosine }
   claim square_length(@x, @y) <= percent(104)
 
-// An axis that hasn't been turned yet, and so has been rounded less.
+// An axis that hasn't been through its last turn, and so has been rounded less.
 type Unturned { x: Cosine, y: Cosine }
-  claim @x.abs() <= one and @y.abs() <= one and square_length(@x, @y) <= percent(101)
+  claim is_barely_stretched(@x, @y)
+
+// An angle, as its cosine and sine.
+type Turn { cos: Cosine, sin: Cosine }
+  claim is_barely_stretched(@cos, @sin)
 
 // The three axes of space, as seen in an orbit's plane.
 pub data Orientation { x: Axis, y: Axis, z: Axis }
@@ -28,11 +32,11 @@ pub data Orientation { x: Axis, y: Axis, z: Axis }
 // The orbit is turned about z by the argument, about x by the inclination, and about z by the node.
 // So each axis is taken back through those turns, starting with the last.
 pub fn Orientation.new(inclination: Int, node: Int, argument: Int) -> Orientation {
-  (tilt, swing, spin) = (axis_at(inclination), axis_at(node), axis_at(argument))
+  (tilt, swing, spin) = (Turn(inclination), Turn(node), Turn(argument))
   Orientation {
-    x: Unturned { x: swing.x, y: -swing.y }.foreshortened(tilt).turned_back(spin),
-    y: Unturned { x: swing.y, y: swing.x }.foreshortened(tilt).turned_back(spin),
-    z: Unturned { x: 0, y: tilt.y }.turned_back(spin),
+    x: Unturned { x: swing.cos, y: -swing.sin }.foreshortened(tilt).turned_back(spin),
+    y: Unturned { x: swing.sin, y: swing.cos }.foreshortened(tilt).turned_back(spin),
+    z: Unturned { x: 0, y: tilt.sin }.turned_back(spin),
   }
 }
 
@@ -46,32 +50,33 @@ pub fn Axis.coordinate(self, x: Fixed, y: Fixed) -> i128 {
   (i128(@x) * x + i128(@y) * y + one / 2) >> fixed.fraction_bits
 }
 
-// An angle's cosine and sine, which are exact at every right angle.
-fn axis_at(billionths: Int) -> Unturned {
+// The cosine and sine are exact at every right angle.
+fn Turn.new(billionths: Int) -> Turn {
   in_turn = billionths.floor_mod(4 * right_angle)
 
   // A share of a right angle is half of the same share of a half turn.
   halves = angle.halves(fixed.div(in_turn % right_angle, right_angle))
   proof angle.halves_are_short(fixed.div(in_turn % right_angle, right_angle))
   match in_turn / right_angle {
-    0 => Unturned { x: halves.cos, y: halves.sin }
-    1 => Unturned { x: -halves.sin, y: halves.cos }
-    2 => Unturned { x: -halves.cos, y: -halves.sin }
-    else => Unturned { x: halves.sin, y: -halves.cos }
+    0 => Turn { cos: halves.cos, sin: halves.sin }
+    1 => Turn { cos: -halves.sin, sin: halves.cos }
+    2 => Turn { cos: -halves.cos, sin: -halves.sin }
+    else => Turn { cos: halves.sin, sin: -halves.cos }
   }
 }
 
-fn Unturned.axis(self) -> Axis { Axis { x: @x, y: @y } }
+// Where the turn takes the x axis.
+fn Turn.axis(self) -> Axis { Axis { x: @cos, y: @sin } }
 
 // The shadow on a plane that's tilted about x.
-fn Unturned.foreshortened(self, tilt: Unturned) -> Unturned {
+fn Unturned.foreshortened(self, tilt: Turn) -> Unturned {
   y = tilt.axis().coordinate(@y, 0)
-  proof product_grows(tilt.x.abs(), @y.abs(), one, @y.abs())
+  proof product_grows(tilt.cos.abs(), @y.abs(), one, @y.abs())
   proof product_grows(y.abs(), y.abs(), @y.abs(), @y.abs())
   Unturned { x: @x, y: Int(y) }
 }
 
-fn Unturned.turned_back(self, spin: Unturned) -> Axis {
+fn Unturned.turned_back(self, spin: Turn) -> Axis {
   turn = spin.axis()
   proof turning_keeps_length(
     @x,
@@ -85,6 +90,10 @@ fn Unturned.turned_back(self, spin: Unturned) -> Axis {
 }
 
 pub spec fn square_length(x: Int, y: Int) -> Int { x * x + y * y }
+
+spec fn is_barely_stretched(x: Int, y: Int) -> Bool {
+  x.abs() <= one and y.abs() <= one and square_length(x, y) <= percent(101)
+}
 
 // A share of a unit vector's square length.
 spec fn percent(count: Int) -> Int { one / 100 * count * one }
