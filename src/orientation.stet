@@ -53,11 +53,12 @@ pub fn Axis.coordinate(self, x: Fixed, y: Fixed) -> i128 {
 // The cosine and sine are exact at every right angle.
 fn Turn.new(billionths: Int) -> Turn {
   in_turn = billionths.floor_mod(4 * right_angle)
+  (quarters, rest) = (in_turn / right_angle, in_turn % right_angle)
 
   // A share of a right angle is half of the same share of a half turn.
-  halves = angle.halves(fixed.div(in_turn % right_angle, right_angle))
-  proof angle.halves_are_short(fixed.div(in_turn % right_angle, right_angle))
-  match in_turn / right_angle {
+  halves = angle.halves(fixed.div(rest, right_angle))
+  proof angle.halves_are_short(fixed.div(rest, right_angle))
+  match quarters {
     0 => Turn { cos: halves.cos, sin: halves.sin }
     1 => Turn { cos: -halves.sin, sin: halves.cos }
     2 => Turn { cos: -halves.cos, sin: -halves.sin }
