@@ -78,7 +78,9 @@ fn System.motion_at(self, body: Int, time: Int, from: Int) -> Motion fails NoSuc
       == @from_star(body, time).minus(@from_star(from, time))
     invariant @is_within_climb(motion, body, target, from, observer)
 
-    // Each pass climbs a level, so the two have met by the time that the passes run out.
+    // Each pass climbs a level, so the two have met by the time that the passes run out. The 16 is
+    // README.md's limit on the orbits solved. It's written out, so that the claim doesn't take its
+    // limit from the code.
     invariant @level_of(target) + @level_of(observer) <= 16 - solved
 
     // A game's proof that a question never panics needs this step.
