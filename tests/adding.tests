@@ -1,5 +1,6 @@
 import orbits { Angles, Elements, NoSuchBody, Orbit, Refused, System, star }
-import ./samples { circle, degrees, earth, halley, small_circle, widest }
+import ./helpers { chain_of_eight }
+import ./samples { circle, degrees, earth, halley, per_two_ticks, small_circle, widest }
 
 test "a system begins with only its star" {
   system = System()
@@ -23,8 +24,7 @@ test "a body reads back as it was given" (angles: Angles) {
 }
 
 test "a ninth level is refused, and uses no number" {
-  var system = System()
-  for parent in 0..8 { expect system.add(parent, small_circle()) == parent + 1 }
+  var system = chain_of_eight()
   expect system.add(8, small_circle()) fails :depth
   expect system.count() == 9
   expect system.add(7, small_circle()) == 9
@@ -35,7 +35,7 @@ test "the widest planet has no room for a moon, but may have a twin" {
   expect system.add(star, Orbit(widest)) == 1
 
   moon = circle(1, 40)
-  mismatched = Orbit(Elements { ..moon.elements, velocity_ticks: 2 })
+  mismatched = per_two_ticks(moon)
   expect system.add(1, moon) fails :size
   expect system.add(1, mismatched) fails :velocity_ticks
   expect system.add(7, mismatched) fails :parent
@@ -58,11 +58,9 @@ test "sizes may add up to exactly 2^60" {
 }
 
 test "a refusal names the first reason that applies" {
-  var system = System()
-  for parent in 0..8 { _ = system.add(parent, small_circle()) }
-
+  var system = chain_of_eight()
   large_and_fast = circle(1 << 60, 4)
-  mismatched = Orbit(Elements { ..large_and_fast.elements, velocity_ticks: 2 })
+  mismatched = per_two_ticks(large_and_fast)
   expect system.add(each(9, -1, Int.min_value(), Int.max_value()), mismatched) fails :parent
   expect system.add(8, mismatched) fails :depth
   expect system.add(each(star, 7), mismatched) fails :velocity_ticks

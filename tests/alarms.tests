@@ -1,19 +1,12 @@
 // A crossing agrees with the orbit's own distance. A system's distance is only near that.
 import orbits { Angles, Elements, Orbit, System, star }
 import random
-import ./samples { AnyBody, Wide, as_planet, corners, degrees, with_planet }
+import ./helpers { with_planet }
+import ./samples { AnyBody, Wide, as_planet, corners, degrees, earth_in_km }
 
 // The system of demo/moon.stet, where the Moon is body 2.
 fn earth_and_moon() -> System {
   var system = System()
-  earth = Elements {
-    semi_major_axis: 149_598_261,
-    eccentricity: 16_711_230,
-    period: 31_558_150,
-    periapsis_time: 216_797,
-    velocity_ticks: 3_600,
-  }
-
   moon = Elements {
     semi_major_axis: 384_400,
     eccentricity: 54_900_000,
@@ -22,7 +15,7 @@ fn earth_and_moon() -> System {
     velocity_ticks: 3_600,
   }
 
-  _ = system.add(star, Orbit(earth), Angles { periapsis_argument: 102_937_681_930 })
+  _ = system.add(star, Orbit(earth_in_km), Angles { periapsis_argument: 102_937_681_930 })
   _ = system.add(1, Orbit(moon), Angles {
     inclination: 5_160_000_000,
     ascending_node: 125_080_000_000,

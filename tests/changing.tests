@@ -1,12 +1,10 @@
 import orbits { Angles, ChangeRefused, Elements, Orbit, System, star }
-import ./samples { circle, degrees, large_circle, seen, small_circle, widest }
+import ./helpers { chain_of_eight, seen }
+import ./samples { circle, degrees, large_circle, per_two_ticks, small_circle, widest }
 
-fn per_two_ticks(orbit: Orbit) -> Orbit { Orbit(Elements { ..orbit.elements, velocity_ticks: 2 }) }
-
-// Bodies 1 to 8 each go round the one before, and body 9 goes round the star.
+// Body 9 goes round the star.
 fn chain_and_planet() -> System {
-  var system = System()
-  for parent in 0..8 { _ = system.add(parent, small_circle()) }
+  var system = chain_of_eight()
   _ = system.add(star, large_circle())
   system
 }

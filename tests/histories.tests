@@ -2,7 +2,8 @@
 // orbit and angles.
 import orbits { Body, ChangeRefused, Elements, Orbit, Refused, System, star }
 import random
-import ./samples { circle, degrees, reloaded, small_circle, top_speed }
+import ./helpers { reloaded }
+import ./samples { circle, degrees, per_two_ticks, small_circle, top_speed }
 
 // Body n is at index n - 1.
 data Model { bodies: List<Body> = [] }
@@ -70,7 +71,7 @@ fn Model.rebuilt(self) -> (System, List<Int>) {
 // No sum of these speeds is near the limit, so the model's floats are exact enough.
 fn orbit_for(kind: Int) -> Orbit {
   match kind % 16 {
-    0 => Orbit(Elements { ..small_circle().elements, velocity_ticks: 2 })
+    0 => per_two_ticks(small_circle())
     1 | 2 => circle(1 << 59, 1_000)
     3 | 4 => circle(1 << 56, 1)
     5 => circle(1 << 57, 1)

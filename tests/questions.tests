@@ -1,5 +1,6 @@
 import orbits { Angles, Elements, NoSuchBody, Orbit, System, Vector3, star }
-import ./samples { circle, degrees, seen, small_circle, widest }
+import ./helpers { chain_of_eight, seen }
+import ./samples { circle, degrees, earth_in_km, small_circle, widest }
 
 fn polar_planet() -> System {
   var system = System()
@@ -63,14 +64,6 @@ test "whole turns and whole periods change nothing, and any Int is an angle" {
 }
 
 test "Mars is 56 million km from Earth on 27 August 2003" {
-  earth_orbit = Orbit(Elements {
-    semi_major_axis: 149_598_261,
-    eccentricity: 16_711_230,
-    period: 31_558_150,
-    periapsis_time: 216_797,
-    velocity_ticks: 3_600,
-  })
-
   mars_orbit = Orbit(Elements {
     semi_major_axis: 227_943_822,
     eccentricity: 93_394_100,
@@ -80,7 +73,7 @@ test "Mars is 56 million km from Earth on 27 August 2003" {
   })
 
   var system = System()
-  earth = system.add(star, earth_orbit, Angles {
+  earth = system.add(star, Orbit(earth_in_km), Angles {
     inclination: -15_310,
     periapsis_argument: 102_937_681_930,
   })
@@ -106,7 +99,5 @@ test "the farthest that two bodies can be apart fits in an Int" {
 }
 
 test "eight levels add up their rounded velocities" {
-  var system = System()
-  for parent in 0..8 { _ = system.add(parent, small_circle()) }
-  expect seen(system, 8, 0) == "(8000, 0, 0), (0, 1256, 0), 8000"
+  expect seen(chain_of_eight(), 8, 0) == "(8000, 0, 0), (0, 1256, 0), 8000"
 }

@@ -1,6 +1,6 @@
-// Orbits for the tests to try.
+// Orbits and angles for the tests to try.
 import math { tau }
-import orbits { Angles, Elements, Orbit, System, Vector3, degree, star }
+import orbits { Angles, Elements, Orbit, degree }
 
 // In meters and milliseconds.
 pub const earth = Elements {
@@ -8,6 +8,15 @@ pub const earth = Elements {
   eccentricity: 16_708_600,
   period: 31_558_149_764,
   velocity_ticks: 1_000,
+}
+
+// In kilometers and seconds from noon on 1 January 2000.
+pub const earth_in_km = Elements {
+  semi_major_axis: 149_598_261,
+  eccentricity: 16_711_230,
+  period: 31_558_150,
+  periapsis_time: 216_797,
+  velocity_ticks: 3_600,
 }
 
 pub const halley = Elements {
@@ -25,6 +34,10 @@ pub fn circle(semi_major_axis: Int, period: Int) -> Orbit {
 pub fn small_circle() -> Orbit { circle(1_000, 40) }
 
 pub fn large_circle() -> Orbit { circle(1_000_000, 400) }
+
+pub fn per_two_ticks(orbit: Orbit) -> Orbit {
+  Orbit(Elements { ..orbit.elements, velocity_ticks: 2 })
+}
 
 pub fn degrees(inclination: Int, node: Int, argument: Int) -> Angles {
   Angles {
@@ -133,21 +146,3 @@ pub fn AnyBody.angles(self) -> Angles {
 pub fn as_planet(elements: Elements) -> Elements {
   slowed(Elements { ..elements, semi_major_axis: min(elements.semi_major_axis, 1 << 60) }, 1 << 60)
 }
-
-pub fn with_planet(elements: Elements, angles: Angles) -> System {
-  var system = System()
-  _ = system.add(star, Orbit(elements), angles)
-  system
-}
-
-fn written(vector: Vector3) -> Text { "({vector.x}, {vector.y}, {vector.z})" }
-
-// Writes out the position, velocity and distance, and checks that the three questions agree.
-pub fn seen(system: System, body: Int, time: Int, from: Int = star) -> Text {
-  state = system.state_at(body, time, from)
-  expect system.position_at(body, time, from) == state.position
-  expect system.distance_at(body, time, from) == state.distance
-  "{written(state.position)}, {written(state.velocity)}, {state.distance}"
-}
-
-pub fn reloaded(system: System) -> System { System.load(system.save()) }

@@ -1,5 +1,6 @@
 import orbits { Angles, Elements, InvalidSave, System, star }
-import ./samples { AnyBody, degrees, large_circle, reloaded, seen, small_circle, with_planet }
+import ./helpers { reloaded, seen, with_planet }
+import ./samples { AnyBody, degrees, large_circle, small_circle }
 
 test "a body that goes round a later one is loaded" {
   var system = System()

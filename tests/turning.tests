@@ -1,6 +1,7 @@
 import orbits { Angles, Elements, Orbit, Vector3, degree }
+import ./helpers { with_planet }
 import ./model { ratio, unit }
-import ./samples { AnyBody, Wide, as_planet, corners, degrees, top_speed, with_planet }
+import ./samples { AnyBody, Wide, as_planet, corners, degrees, top_speed }
 
 // Checks README.md's bounds: half a unit, and four times what a lone orbit's arithmetic may add.
 fn expect_true_state(elements: Elements, angles: Angles, time: Int) {
