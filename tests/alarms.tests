@@ -2,7 +2,9 @@
 import orbits { Angles, Elements, Orbit, System, star }
 import random
 import ./helpers { with_planet }
-import ./samples { AnyBody, Wide, as_planet, corners, degrees, earth_in_km }
+import ./samples {
+  AnyBody, Wide, as_planet, corners, degrees, earth_in_km, times_at_limits, times_near_ends,
+}
 
 // The system of demo/moon.stet, where the Moon is body 2.
 fn earth_and_moon() -> System {
@@ -49,13 +51,12 @@ test "the two distances are close on any orbit at any time" (body: AnyBody, time
 
 test "the two distances are close near both ends" (body: AnyBody, offset: Wide) {
   elements = Elements { ..body.elements(), periapsis_time: 0 }
-  _ = expect_close(elements, body.angles(), offset.up_to(56))
-  _ = expect_close(elements, body.angles(), elements.period / 2 - offset.up_to(56))
+  for time in times_near_ends(elements, offset) { _ = expect_close(elements, body.angles(), time) }
 }
 
 test "the two distances are close at the limits" {
   for elements in corners().map(as_planet) {
-    for time in [0, 1, elements.period / 2, Int.min_value(), Int.max_value()] {
+    for time in times_at_limits(elements) {
       _ = expect_close(elements, degrees(125, -45, 200), time)
     }
   }

@@ -1,5 +1,5 @@
 import orbits { Crossing, Elements, EndOfTime, Orbit, State, Vector }
-import ./samples { AnyOrbit, Wide, corners, earth, halley }
+import ./samples { AnyOrbit, Wide, corners, earth, halley, times_near_ends }
 
 // The plain version looks at every tick of the next revolution.
 fn crossing_by_waiting(orbit: Orbit, distance: Int, after: Int) -> Crossing? {
@@ -70,7 +70,7 @@ test "a short orbit's crossing is the one that waiting finds" (
 
 test "a long orbit's crossings are clean" (sample: AnyOrbit, offset: Wide) {
   elements = Elements { ..sample.elements(), periapsis_time: 0 }
-  for time in [offset.up_to(56), elements.period / 2 - offset.up_to(56)] {
+  for time in times_near_ends(elements, offset) {
     expect_clean_crossings(elements, Orbit(elements).distance_at(time) + each(-1, 0))
   }
 }

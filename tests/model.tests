@@ -32,6 +32,16 @@ pub fn truth_at(elements: Elements, time: Int) -> Truth {
   }
 }
 
+// A length or a part of a velocity from a Truth, in 2^-20 of the orbit's own units.
+pub fn scaled_length(elements: Elements, length: i128) -> i128 {
+  ratio(length, elements.semi_major_axis, unit >> 20)
+}
+
+pub fn scaled_velocity(elements: Elements, part: i128) -> i128 {
+  reach = i128(elements.semi_major_axis) * elements.velocity_ticks
+  ratio(times(part, 2 * pi), reach, (unit >> 20) * elements.period)
+}
+
 // Turns a point about z by the argument, then about x by the inclination, then about z by the node.
 pub fn turned(x: i128, y: i128, angles: Angles) -> [i128; 3] {
   (spun_x, spun_y) = turned_in_plane(x, y, angles.periapsis_argument)
@@ -50,7 +60,7 @@ pub fn ratio(a: i128, b: i128, c: i128) -> i128 {
   a.mul_div(b, c, :half_even) else panic("it fits")
 }
 
-pub fn times(a: i128, b: i128) -> i128 { ratio(a, b, unit) }
+fn times(a: i128, b: i128) -> i128 { ratio(a, b, unit) }
 
 pub fn sqrt(square: i128) -> i128 {
   var root = square + unit

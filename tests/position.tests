@@ -1,6 +1,6 @@
 import orbits { Elements, Orbit, Vector }
 import ./model { ratio, unit }
-import ./samples { AnyOrbit, Wide, corners, earth, halley }
+import ./samples { AnyOrbit, Wide, corners, earth, halley, times_at_limits, times_near_ends }
 
 // Checks README.md's bound: half a unit, and a / 2^57 * sqrt(a / r).
 fn expect_true_position(elements: Elements, time: Int) {
@@ -16,7 +16,7 @@ fn expect_true_position(elements: Elements, time: Int) {
     (position.y, truth.y),
     (orbit.distance_at(time), truth.distance),
   ] {
-    expect ((i128(got) << 20) - ratio(wanted, size, unit >> 20)).abs() <= allowed
+    expect ((i128(got) << 20) - model.scaled_length(elements, wanted)).abs() <= allowed
   }
 }
 
@@ -42,15 +42,12 @@ test "any orbit agrees with the model at any time" (sample: AnyOrbit, time: Int)
 
 test "any orbit agrees with the model near both ends" (sample: AnyOrbit, offset: Wide) {
   elements = Elements { ..sample.elements(), periapsis_time: 0 }
-  expect_true_position(elements, offset.up_to(56))
-  expect_true_position(elements, elements.period / 2 - offset.up_to(56))
+  for time in times_near_ends(elements, offset) { expect_true_position(elements, time) }
 }
 
 test "the limits agree with the model, even at the ends of time" {
   for elements in corners() {
-    for time in [0, 1, elements.period / 2, Int.min_value(), Int.max_value()] {
-      expect_true_position(elements, time)
-    }
+    for time in times_at_limits(elements) { expect_true_position(elements, time) }
   }
 
   expect_true_position(Elements { ..halley, periapsis_time: Int.max_value() }, Int.min_value())

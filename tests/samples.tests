@@ -1,4 +1,4 @@
-// Orbits and angles for the tests to try.
+// Orbits, times and angles for the tests to try.
 import math { tau }
 import orbits { Angles, Elements, Orbit, degree }
 
@@ -115,6 +115,20 @@ pub fn corners() -> List<Elements> {
   }
 
   all
+}
+
+// Both ends of the ellipse, the first tick, and both ends of time.
+pub fn times_at_limits(elements: Elements) -> [Int; 5] {
+  require elements.periapsis_time == 0
+
+  [0, 1, elements.period / 2, Int.min_value(), Int.max_value()]
+}
+
+// A time after the closest point and one before the farthest, which are often very near them.
+pub fn times_near_ends(elements: Elements, offset: Wide) -> [Int; 2] {
+  require elements.periapsis_time == 0
+
+  [offset.up_to(56), elements.period / 2 - offset.up_to(56)]
 }
 
 // Any Int as an angle. Half of them are moved to within a billionth of a degree of a right angle.

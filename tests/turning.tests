@@ -1,7 +1,9 @@
 import orbits { Angles, Elements, Orbit, Vector3, degree }
 import ./helpers { with_planet }
-import ./model { ratio, unit }
-import ./samples { AnyBody, Wide, as_planet, corners, degrees, top_speed }
+import ./model { unit }
+import ./samples {
+  AnyBody, Wide, as_planet, corners, degrees, times_at_limits, times_near_ends, top_speed,
+}
 
 // Checks README.md's bounds: half a unit, and four times what a lone orbit's arithmetic may add.
 fn expect_true_state(elements: Elements, angles: Angles, time: Int) {
@@ -10,12 +12,11 @@ fn expect_true_state(elements: Elements, angles: Angles, time: Int) {
   size = elements.semi_major_axis
   closeness = F64(unit) / F64(truth.distance)
 
-  position = model.turned(truth.x, truth.y, angles).map(part => ratio(part, size, unit >> 20))
+  position = model.turned(truth.x, truth.y, angles).map(part => model.scaled_length(elements, part))
   expect_near(state.position, position, F64(size) / F64(1 << 55) * closeness.sqrt())
 
-  reach = i128(size) * elements.velocity_ticks
   velocity = model.turned(truth.velocity_x, truth.velocity_y, angles)
-    .map(part => ratio(model.times(part, 2 * model.pi), reach, (unit >> 20) * elements.period))
+    .map(part => model.scaled_velocity(elements, part))
   expect_near(state.velocity, velocity, top_speed(elements) / F64(1 << 54) * closeness.pow(1.5))
 }
 
@@ -39,13 +40,12 @@ test "any turned orbit agrees with the model at any time" (body: AnyBody, time: 
 
 test "any turned orbit agrees with the model near both ends" (body: AnyBody, offset: Wide) {
   elements = Elements { ..body.elements(), periapsis_time: 0 }
-  expect_true_state(elements, body.angles(), offset.up_to(56))
-  expect_true_state(elements, body.angles(), elements.period / 2 - offset.up_to(56))
+  for time in times_near_ends(elements, offset) { expect_true_state(elements, body.angles(), time) }
 }
 
 test "the limits agree with the model when they're turned" {
   for elements in corners().map(as_planet) {
-    for time in [0, 1, elements.period / 2, Int.min_value(), Int.max_value()] {
+    for time in times_at_limits(elements) {
       expect_true_state(elements, degrees(125, -45, 200), time)
     }
   }

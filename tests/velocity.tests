@@ -1,18 +1,19 @@
 import orbits { Elements, Orbit, Vector }
-import ./model { ratio, unit }
-import ./samples { AnyOrbit, Wide, corners, earth, halley, top_speed }
+import ./model { unit }
+import ./samples {
+  AnyOrbit, Wide, corners, earth, halley, times_at_limits, times_near_ends, top_speed,
+}
 
 // Checks README.md's bound: half a unit, and top speed / 2^56 * (a / r)^1.5.
 fn expect_true_velocity(elements: Elements, time: Int) {
   truth = model.truth_at(elements, time)
-  reach = i128(elements.semi_major_axis) * elements.velocity_ticks
   closeness = F64(unit) / F64(truth.distance)
   allowed = 0.501 + top_speed(elements) / F64(1 << 56) * closeness.pow(1.5)
 
   velocity = Orbit(elements).state_at(time).velocity
   for (got, wanted) in [(velocity.x, truth.velocity_x), (velocity.y, truth.velocity_y)] {
     // This is in 2^-20 of a unit.
-    exact = ratio(model.times(wanted, 2 * model.pi), reach, (unit >> 20) * elements.period)
+    exact = model.scaled_velocity(elements, wanted)
     expect F64(((i128(got) << 20) - exact).abs()) / F64(1 << 20) <= allowed
   }
 }
@@ -37,15 +38,12 @@ test "any orbit agrees with the model at any time" (sample: AnyOrbit, time: Int)
 
 test "any orbit agrees with the model near both ends" (sample: AnyOrbit, offset: Wide) {
   elements = Elements { ..sample.elements(), periapsis_time: 0 }
-  expect_true_velocity(elements, offset.up_to(56))
-  expect_true_velocity(elements, elements.period / 2 - offset.up_to(56))
+  for time in times_near_ends(elements, offset) { expect_true_velocity(elements, time) }
 }
 
 test "the limits agree with the model, even at the ends of time" {
   for elements in corners() {
-    for time in [0, 1, elements.period / 2, Int.min_value(), Int.max_value()] {
-      expect_true_velocity(elements, time)
-    }
+    for time in times_at_limits(elements) { expect_true_velocity(elements, time) }
   }
 }
 
