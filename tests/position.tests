@@ -66,18 +66,3 @@ test "the order of the questions doesn't matter" (sample: AnyOrbit, times: List<
   expect times.reversed().map(time => orbit.position_at(time)) == forward.reversed()
   expect times.map(time => Orbit(sample.elements()).position_at(time)) == forward
 }
-
-test "unsupported orbits are refused" {
-  (lowest, highest) = (Int.min_value(), Int.max_value())
-  for semi_major_axis in [lowest, -1, 0, (1 << 62) + 1, highest] {
-    expect Orbit(Elements { ..earth, semi_major_axis }) fails :size
-  }
-
-  for eccentricity in [lowest, -1, 1_000_000_000, 1_500_000_000, highest] {
-    expect Orbit(Elements { ..earth, eccentricity }) fails :eccentricity
-  }
-
-  for period in [lowest, -1, 0, (1 << 56) + 1, highest] {
-    expect Orbit(Elements { ..earth, period }) fails :period
-  }
-}

@@ -1,4 +1,27 @@
 import orbits { Elements, EndOfTime, Orbit, Unsupported }
+import ./samples { earth }
+
+test "unsupported orbits are refused" {
+  (lowest, highest) = (Int.min_value(), Int.max_value())
+  for semi_major_axis in [lowest, -1, 0, (1 << 62) + 1, highest] {
+    expect Orbit(Elements { ..earth, semi_major_axis }) fails :size
+  }
+
+  for eccentricity in [lowest, -1, 1_000_000_000, 1_500_000_000, highest] {
+    expect Orbit(Elements { ..earth, eccentricity }) fails :eccentricity
+  }
+
+  for period in [lowest, -1, 0, (1 << 56) + 1, highest] {
+    expect Orbit(Elements { ..earth, period }) fails :period
+  }
+}
+
+test "velocity_ticks has to be positive" {
+  expect Orbit(Elements {
+    ..earth,
+    velocity_ticks: each(0, -1, Int.min_value()),
+  }) fails :velocity_ticks
+}
 
 test "a refusal names the first element that's out of range" {
   // With all of these in range, the orbit is still too fast.
@@ -32,6 +55,16 @@ test "each failure says what was wrong" {
   ]
 
   expect "{EndOfTime {}}" == "the next crossing is too late for an Int to hold"
+}
+
+test "an orbit is refused exactly when its top speed is over the limit" {
+  // 2^62 / (2 pi) is 733,972,625,820,500,306.6.
+  fastest = Elements { semi_major_axis: 733_972_625_820_500_306, eccentricity: 0, period: 1 }
+  expect orbits.max_speed - Orbit(fastest).state_at(0).velocity.y == 4
+  expect Orbit(Elements { ..fastest, semi_major_axis: fastest.semi_major_axis + 1 }) fails :speed
+
+  extreme = Elements { semi_major_axis: 1 << 62, eccentricity: 999_999_999, period: 1 }
+  expect Orbit(Elements { ..extreme, velocity_ticks: Int.max_value() }) fails :speed
 }
 
 test "the limit on speed falls where mpmath puts it, for every shape" {

@@ -47,23 +47,6 @@ test "the limits agree with the model, even at the ends of time" {
   }
 }
 
-test "an orbit is refused exactly when its top speed is over the limit" {
-  // 2^62 / (2 pi) is 733,972,625,820,500,306.6.
-  fastest = Elements { semi_major_axis: 733_972_625_820_500_306, eccentricity: 0, period: 1 }
-  expect orbits.max_speed - Orbit(fastest).state_at(0).velocity.y == 4
-  expect Orbit(Elements { ..fastest, semi_major_axis: fastest.semi_major_axis + 1 }) fails :speed
-
-  extreme = Elements { semi_major_axis: 1 << 62, eccentricity: 999_999_999, period: 1 }
-  expect Orbit(Elements { ..extreme, velocity_ticks: Int.max_value() }) fails :speed
-}
-
-test "velocity_ticks has to be positive" {
-  expect Orbit(Elements {
-    ..earth,
-    velocity_ticks: each(0, -1, Int.min_value()),
-  }) fails :velocity_ticks
-}
-
 test "a state has the same position and distance as the separate calls" (
   sample: AnyOrbit,
   time: Int,
