@@ -10,8 +10,8 @@ calls=$(sed -n 's/^pub fn \([A-Za-z0-9_.]*\)(.*/\1/p' $files)
 
 # A game that makes just this call.
 only() {
-  grep -q "// $1\$" tests/callers/calls.stet || { echo "calls.stet has no $1" >&2; exit 1; }
-  awk -v own="$1" '!/^    / || $NF == own' tests/callers/calls.stet
+  grep -q "// Call: $1\$" tests/callers/calls.stet || { echo "calls.stet has no $1" >&2; exit 1; }
+  awk -v own="$1" '!index($0, "// Call: ") || $NF == own' tests/callers/calls.stet
 }
 
 claims=tests/callers/only_in_proofs.stet

@@ -7,7 +7,7 @@ set -eu
 examples=tests/callers/own_claims.stet
 
 alone() {
-  sed -n -E "/^import/p; /^pub (proof )?fn $1\(/,/^}/p" $examples
+  own_claim "$1"
   echo 'fn main() {}'
 }
 

@@ -14,8 +14,21 @@ in_new_game 'the comet demo' stet release <demo/main.stet
 in_new_game 'only a constant' release_prints 1000000000 <tests/callers/only_a_constant.stet
 in_new_game 'only the star' release_prints 0 <tests/callers/only_the_star.stet
 
-in_new_game 'a claim about a range' release_prints 1000 <tests/callers/range.stet
-grep -v system tests/callers/range.stet | in_new_game 'that without its system' release_prints 1000
+# range_game [LINE...]: a game whose claim rests on a law about `distance_at`, which it never calls.
+# Any lines that are given go in its `main`.
+range_game() {
+  own_claim range_by_state
+  echo 'fn main() {'
+  printf '  %s\n' \
+    'orbit = Orbit(orbits.Elements { semi_major_axis: 1_000, eccentricity: 0, period: 40 })' \
+    "$@" \
+    'Console.print("{range_by_state(orbit, 10)}")'
+  echo '}'
+}
+
+range_game | in_new_game 'a claim about a range' release_prints 1000
+range_game 'var system = System()' '_ = system.add(star, orbit)' |
+  in_new_game 'a claim about a range, beside a system' release_prints 1000
 
 { echo 'must terminate'; cat demo/ship.stet; } | in_new_game 'the ship demo, which must terminate' \
   release_prints 'Parked: 6800 km from Earth' 'Halfway: 31443626 km from Mars' \
@@ -28,4 +41,8 @@ grep -v system tests/callers/range.stet | in_new_game 'that without its system' 
 { echo 'must terminate'; cat demo/save.stet; } |
   in_new_game 'the demo of saving, which must terminate' stet release
 
-if grep 'may not terminate' "$scratch/added"; then exit 1; fi
+# `stet add` warns a studio of any loop in the package that `must terminate` can't see the end of.
+if grep 'may not terminate' "$scratch/added"; then
+  echo 'FAILED: adding the package warns of a loop. AGENTS.md says how to bound one.'
+  exit 1
+fi

@@ -1,26 +1,27 @@
-// Each of the package's calls, on a line of its own. slow/each_call.sh makes a game of each line.
+// Each of the package's calls, on a line of its own that ends with a comment naming it.
+// slow/each_call.sh makes a game of each, by leaving out the other lines that are marked like that.
 import orbits { Elements, Orbit, System }
 
 data Given { elements: Elements, orbit: Orbit, system: System, n: Int, numbers: List<Int> }
 
 fn play(edit games: List<Given>) {
   for edit given in games {
-    _ = Orbit(given.elements)                        // Orbit.new
-    _ = given.orbit.position_at(given.n)             // Orbit.position_at
-    _ = given.orbit.distance_at(given.n)             // Orbit.distance_at
-    _ = given.orbit.state_at(given.n)                // Orbit.state_at
-    _ = given.orbit.next_crossing(given.n, given.n)  // Orbit.next_crossing
+    _ = Orbit(given.elements)                        // Call: Orbit.new
+    _ = given.orbit.position_at(given.n)             // Call: Orbit.position_at
+    _ = given.orbit.distance_at(given.n)             // Call: Orbit.distance_at
+    _ = given.orbit.state_at(given.n)                // Call: Orbit.state_at
+    _ = given.orbit.next_crossing(given.n, given.n)  // Call: Orbit.next_crossing
 
-    given.system = System()                         // System.new
-    _ = given.system.count()                        // System.count
-    _ = given.system.body(given.n)                  // System.body
-    _ = given.system.add(given.n, given.orbit)      // System.add
-    given.system.change(given.n, 1, given.orbit)    // System.change
-    _ = given.system.position_at(given.n, given.n)  // System.position_at
-    _ = given.system.distance_at(given.n, given.n)  // System.distance_at
-    _ = given.system.state_at(given.n, given.n)     // System.state_at
-    _ = given.system.save()                         // System.save
-    given.system = System.load(given.numbers)       // System.load
+    given.system = System()                         // Call: System.new
+    _ = given.system.count()                        // Call: System.count
+    _ = given.system.body(given.n)                  // Call: System.body
+    _ = given.system.add(given.n, given.orbit)      // Call: System.add
+    given.system.change(given.n, 1, given.orbit)    // Call: System.change
+    _ = given.system.position_at(given.n, given.n)  // Call: System.position_at
+    _ = given.system.distance_at(given.n, given.n)  // Call: System.distance_at
+    _ = given.system.state_at(given.n, given.n)     // Call: System.state_at
+    _ = given.system.save()                         // Call: System.save
+    given.system = System.load(given.numbers)       // Call: System.load
   }
 }
 

@@ -25,6 +25,9 @@ in_new_game() (
 # Waits for the games that were started with &, and fails if any game has.
 all_passed() { wait; [ ! -e "$scratch/failures" ]; }
 
+# own_claim NAME: prints the imports of own_claims.stet, and its example of that name.
+own_claim() { sed -n -E "/^import/p; /^pub (proof )?fn $1\(/,/^}/p" tests/callers/own_claims.stet; }
+
 # release_prints LINE...: releases the game, and checks that it prints just these lines.
 release_prints() {
   stet release && out/main >printed && printf '%s\n' "$@" | diff - printed

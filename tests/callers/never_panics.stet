@@ -2,7 +2,7 @@
 // call belongs here, with any arguments.
 import orbits { Angles, Body, Crossing, Elements, Orbit, State, State3, System, Vector, Vector3 }
 
-pub fn load(elements: Elements) -> Orbit {
+pub fn make_orbit(elements: Elements) -> Orbit {
   claim never panics
   claim terminates
 
@@ -59,14 +59,14 @@ pub fn observe(system: System, body: Int, time: Int, from: Int) -> (Vector3, Int
   )
 }
 
-pub fn keep(system: System) -> List<Int> {
+pub fn save(system: System) -> List<Int> {
   claim never panics
   claim terminates
 
   system.save()
 }
 
-pub fn restore(numbers: [Int]) -> System {
+pub fn load(numbers: [Int]) -> System {
   claim never panics
   claim terminates
 
@@ -76,7 +76,7 @@ pub fn restore(numbers: [Int]) -> System {
 // Allocation is only checked in code that's built.
 fn main() {
   number = Env.args().size
-  orbit = load(Elements { semi_major_axis: number, eccentricity: number, period: number })
+  orbit = make_orbit(Elements { semi_major_axis: number, eccentricity: number, period: number })
   _ = locate(orbit, number)
   _ = next_alarm(orbit, number, number)
 
@@ -85,5 +85,5 @@ fn main() {
   burn(edit system, number, number, orbit, Angles { inclination: number })
   _ = look_up(system, number)
   _ = observe(system, number, number, number)
-  _ = restore(keep(system))
+  _ = load(save(system))
 }

@@ -1,4 +1,5 @@
 // A game whose own claims rest on the package's. Every law in laws.stet belongs here.
+// Scripts copy out one function at a time, with the line of imports, so none may call another.
 import orbits { Angles, Body, Crossing, Orbit, State, State3, System, Vector3, degree, star }
 
 pub fn range(orbit: Orbit, time: Int) -> Int {
