@@ -16,12 +16,16 @@ fn main() {
   })
 
   state = earth.state_at(1_000_000 * earth.elements.period)
-  Console.print("{state.position.x} m, {state.velocity.y} m/s")  // 147098299718 m, 30287 m/s
+  Console.print("{state.position.x} m, {state.velocity.y} m/s")
 
   if earth.next_crossing(150_000_000_000, after: 0) is some(crossing) {
-    Console.print("{crossing.direction} on day {crossing.time / 86_400_000}")  // outward on day 99
+    Console.print("{crossing.direction} on day {crossing.time / 86_400_000}")
   }
 }
+```
+```text
+147098299718 m, 30287 m/s
+outward on day 99
 ```
 
 A lone orbit's answers are in its own plane. The star is at the origin, the closest point is on the positive x axis, and the body goes counterclockwise. A time is any Int, counted in ticks.
@@ -121,15 +125,39 @@ A refused body changes nothing and uses no number. The refusal names the first o
 | `:speed` | Its top speed and its ancestors' add up to over 2^60. Rounding may blur this by one part in 2^46 |
 
 ## Crossings in a system
-**A crossing agrees with the orbit's own distance, and not with the system's.** The system's is the length of a rounded position. At a crossing's tick it's often still on the old side, and it may change sides several times nearby. So if you jump to an alarm and ask the system, it can seem that nothing has happened. Ask the body's orbit instead, which gives its distance from its parent. These lines can go at the end of demo/moon.stet's `main`:
+**A crossing agrees with the orbit's own distance, and not with the system's.** The system's is the length of a rounded position. At a crossing's tick it's often still on the old side, and it may change sides several times nearby. So if you jump to an alarm and ask the system, it can seem that nothing has happened. Ask the body's orbit instead, which gives its distance from its parent. Here the Moon comes within 380,700 km of Earth, which is body 0 this time:
 
 ```stet
-  if system.body(moon) is some(body) and body.orbit.next_crossing(380_700, after: 0) is some(alarm) {
-    Console.print("{alarm.direction} at {alarm.time}")  // inward at 969962
-    Console.print("{body.orbit.distance_at(alarm.time - 1)}")  // 380701
-    Console.print("{body.orbit.distance_at(alarm.time)}")  // 380700, so check this one.
-    Console.print("{system.distance_at(moon, alarm.time, from: earth)}")  // 380701
-  }
+import studio/orbits { Angles, Elements, Orbit, System, star }
+
+fn main() {
+  orbit = Orbit(Elements {
+    semi_major_axis: 384_400,
+    eccentricity: 54_900_000,
+    period: 2_360_592,
+    periapsis_time: -886_992,
+  })
+
+  var system = System()
+  moon = system.add(star, orbit, Angles {
+    inclination: 5_160_000_000,
+    ascending_node: 125_080_000_000,
+    periapsis_argument: 318_150_000_000,
+  })
+
+  body = system.body(moon) else return
+  alarm = body.orbit.next_crossing(380_700, after: 0) else return
+  Console.print("It crosses {alarm.direction} at {alarm.time}")
+  Console.print("A tick before, its orbit says {body.orbit.distance_at(alarm.time - 1)}")
+  Console.print("Its orbit says {body.orbit.distance_at(alarm.time)}")  // Check this one.
+  Console.print("The system says {system.distance_at(moon, alarm.time, from: body.parent)}")
+}
+```
+```text
+It crosses inward at 969962
+A tick before, its orbit says 380701
+Its orbit says 380700
+The system says 380701
 ```
 
 At any one time, the orbit's distance and the system's distance from the parent are at most 1 unit apart if the semi-major axis is up to 2^54, and at most 3 beyond that. A slow body can take many ticks to cover a unit.

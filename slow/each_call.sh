@@ -20,7 +20,7 @@ for law in $(sed -n 's/^pub proof fn \([a-z_]*\)(.*/\1/p' laws.stet); do
 done
 
 release_with_claims() {
-  sed 's|^import orbits|import studio/orbits|' "$package/$claims" >src/claims.stet
+  as_game <"$package/$claims" >src/claims.stet
   { echo 'import ./claims'; cat src/main.stet; } >both && mv both src/main.stet
   stet release
 }

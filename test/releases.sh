@@ -3,11 +3,30 @@
 set -eu
 . tests/callers/games.sh
 
-first_example() { awk '/^```stet/ { inside = 1; next } inside && /^```/ { exit } inside' README.md; }
+# readme_block KIND N: prints README.md's Nth block of that kind.
+readme_block() {
+  awk -v fence='```'"$1" -v n="$2" '
+    /^```/ { inside = $0 == fence && ++seen == n; next }
+    inside' README.md
+}
 
-for line in '' 'must terminate' 'must only panic explicitly'; do
-  { echo "$line"; first_example; } | in_new_game "README.md's first example, under '$line'" \
-    release_prints '147098299718 m, 30287 m/s' 'outward on day 99'
+# release_example N LINE: releases README.md's Nth example with that line at its top, and checks
+# that it prints what the page shows.
+release_example() {
+  { echo "$2"; readme_block stet "$1"; } |
+    in_new_game "README.md's example $1, under '$2'" release_prints "$(readme_block text "$1")"
+}
+
+for n in $(seq "$(grep -c '^```stet' README.md)"); do release_example "$n" 'must terminate'; done
+release_example 1 ''
+release_example 1 'must only panic explicitly'
+
+# Three of those examples say that they're demos, so they have to match those files.
+for demo in demo/moon.stet demo/ship.stet demo/save.stet; do
+  case $(cat README.md) in
+    *"$(as_game <$demo)"*) ;;
+    *) echo "FAILED: README.md's copy of $demo is out of date."; exit 1 ;;
+  esac
 done
 
 in_new_game 'the comet demo' stet release <demo/main.stet
@@ -29,17 +48,6 @@ range_game() {
 range_game | in_new_game 'a claim about a range' release_prints 1000
 range_game 'var system = System()' '_ = system.add(star, orbit)' |
   in_new_game 'a claim about a range, beside a system' release_prints 1000
-
-{ echo 'must terminate'; cat demo/ship.stet; } | in_new_game 'the ship demo, which must terminate' \
-  release_prints 'Parked: 6800 km from Earth' 'Halfway: 31443626 km from Mars' \
-  'Arrived: 3800 km from Mars' 'The probe is still 2 km away'
-
-{ echo 'must terminate'; cat demo/moon.stet; } | in_new_game 'the Moon demo, which must terminate' \
-  release_prints 'From Earth, the Moon is at (-217512, 297379, 640) km' \
-  "It's 147581146 km from the Sun"
-
-{ echo 'must terminate'; cat demo/save.stet; } |
-  in_new_game 'the demo of saving, which must terminate' stet release
 
 # `stet add` warns a studio of any loop in the package that `must terminate` can't see the end of.
 if grep 'may not terminate' "$scratch/added"; then

@@ -8,6 +8,9 @@ stet new "$scratch/empty" tool empty >/dev/null
 (cd "$scratch/empty" && stet add "$package" studio/orbits) >"$scratch/added" 2>&1 ||
   { cat "$scratch/added"; exit 1; }
 
+# A game imports the package by the name that it was added under.
+as_game() { sed 's|^import orbits|import studio/orbits|'; }
+
 # in_new_game TITLE COMMAND...: runs the command in a new game, whose src/main.stet is the input.
 # Stet remembers what it proved in a folder, and that can help a later proof, so none is used twice.
 in_new_game() (
@@ -16,7 +19,7 @@ in_new_game() (
   game=$(mktemp -d "$scratch/game.XXXXXX")
   cp -R "$scratch/empty/." "$game"
   cd "$game"
-  sed 's|^import orbits|import studio/orbits|' >src/main.stet
+  as_game >src/main.stet
   "$@" >"$game.log" 2>&1 && exit
   echo "FAILED: $title" | cat - "$game.log" | tee -a "$scratch/failures"
   exit 1
