@@ -30,15 +30,15 @@ outward on day 99
 
 A lone orbit's answers are in its own plane. The star is at the origin, the closest point is on the positive x axis, and the body goes counterclockwise. A time is any Int, counted in ticks.
 
-| Call | What it gives | Rough time |
-|-|-|-|
-| `Orbit(elements)` | An orbit, or the failure `Unsupported` | 400 ns |
-| `position_at(time)` | `x` and `y` | 170 ns |
-| `distance_at(time)` | The distance from the origin | 170 ns |
-| `state_at(time)` | `position`, `velocity` and `distance` together | 190 ns |
-| `next_crossing(distance, after)` | The first later tick at which the body has changed sides of that distance, and whether it went `inward` or `outward`. It's none if that never happens, and fails with `EndOfTime` if the tick won't fit in an Int | 560 ns |
+| Call | What it gives |
+|-|-|
+| `Orbit(elements)` | An orbit, or the failure `Unsupported` |
+| `position_at(time)` | `x` and `y` |
+| `distance_at(time)` | The distance from the origin |
+| `state_at(time)` | `position`, `velocity` and `distance` together |
+| `next_crossing(distance, after)` | The first later tick at which the body has changed sides of that distance, and whether it went `inward` or `outward`. It's none if that never happens, and fails with `EndOfTime` if the tick won't fit in an Int |
 
-The times are from bench/main.stet on a 2.1 GHz Xeon, and hardly depend on the ellipse's shape. demo/main.stet draws Halley's comet and finds its next visit. Build it with `stet build demo/main.stet -o tmp/demo`, and run `tmp/demo`.
+demo/main.stet draws Halley's comet and finds its next visit. Build it with `stet build demo/main.stet -o tmp/demo`, and run `tmp/demo`.
 
 Crossings are judged at whole ticks, by the rounded distance, so finer units of length and time sharpen them. Measured in kilometers, a geostationary satellite with eccentricity 0.0002 crosses 812 seconds late.
 
@@ -260,6 +260,21 @@ Answers are rounded to whole units, which costs up to half of one. With semi-maj
 - top speed / 2^56 × (a / r)^1.5 to each part of a velocity.
 
 In a system, a body's position and velocity from its parent are also rounded just once, and the arithmetic adds at most four times those amounts. With all angles 0, they're exactly the lone orbit's. Every other position or velocity is an exact sum and difference of those, so the errors of the orbits between the two bodies add up.
+
+## Speed
+**JavaScript is over a hundred times slower than native code, so build a browser game as Wasm.** The bits are the same in all three. A whole frame at 60 Hz has time for about 1,200 lone states in JavaScript, and about 60,000 in Wasm.
+
+| Call | Native | Wasm | JavaScript |
+|-|-|-|-|
+| `Orbit(elements)` | 430 ns | 930 ns | 130 µs |
+| An orbit's `position_at` or `distance_at` | 100 ns | 240 ns | 11 µs |
+| An orbit's `state_at` | 110 ns | 280 ns | 14 µs |
+| `next_crossing` | 370 ns | 820 ns | 32 µs |
+| A system's `state_at`, across one orbit | 170 ns | 430 ns | 17 µs |
+| A system's `state_at`, across 16 orbits | 2.3 µs | 5.8 µs | 250 µs |
+| `add`, or `change` of a lone ship | 80 ns | 190 ns | 10 µs |
+
+These are rough times from bench/main.stet on an AMD EPYC, with Wasm and JavaScript in Node 22. They hardly depend on the ellipse's shape, though a circle is faster. To measure your own machine, build that file with `stet build`, adding `--target wasm32-wasip1` for Wasm or `--js DIR` for JavaScript.
 
 ## How it works
 A time is reduced to its place in the period, and then to a binary angle with 63 bits to a turn. A table gives a first guess at the solution. Newton steps improve it inside a bracket that shrinks with every guess, and a step that would leave the bracket is replaced by halving. One step is usually enough. After eight, only halving is used, which fixes the limit on the work. Numbers have 62 bits after the point and products have 128 bits. The package has no floats, even in making the tables. Stet's own whole-number square root starts from one, but its answer is exact.

@@ -18,6 +18,7 @@ fn main() {
         time => Orbit(Elements { ..elements, periapsis_time: time }).distance_at(0),
       )
       bench.time("position_at", dates, time => orbit.position_at(time))
+      bench.time("distance_at", dates, time => orbit.distance_at(time))
       bench.time("state_at", dates, time => orbit.state_at(time))
       bench.time("next_crossing", distances, distance => orbit.next_crossing(distance, 0))
     })
