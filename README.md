@@ -1,7 +1,12 @@
 # orbits
-Solves Kepler's equation in whole numbers, so that a space game can jump to any date and get identical positions on every machine. Nothing is stepped forward, so nothing drifts, and a date a billion years off costs the same as tomorrow. It has lone orbits in a plane, and whole systems with tilted orbits, moons and ships that change orbit.
+This package tells a space game where its planets, moons and ships are at any date. It solves Kepler's equation in whole numbers, so every machine gets identical positions. Nothing is stepped forward, so nothing drifts, and a date a billion years off costs the same as tomorrow. You can use a lone `Orbit` in a plane, or a `System` with tilted orbits, moons and ships that change orbit, which you can save and load.
 
-Add it to a program with `stet add PATH/TO/orbits studio/orbits`.
+**It's proved** that no call panics or runs forever, that whole periods repeat exactly, and that no crossing of a distance is skipped. It's also proved that a system's answers add up exactly, that a refusal changes nothing, and that every save loads as the same system.
+
+**It's only tested** that the answers are close to the true ones, that the bits are the same on every machine, and that the calls are fast. [What's proved](#whats-proved) and [What's only tested](#whats-only-tested) give the details.
+
+## A first orbit
+Make a game with `stet new game tool empty`, and in its folder add this package with `stet add PATH/TO/orbits studio/orbits`. Put this in src/main.stet, and run it with `stet run`:
 
 ```stet
 import studio/orbits { Elements, Orbit }
@@ -28,7 +33,7 @@ fn main() {
 outward on day 99
 ```
 
-A lone orbit's answers are in its own plane. The star is at the origin, the closest point is on the positive x axis, and the body goes counterclockwise. A time is any Int, counted in ticks.
+A lone orbit's answers are in its own plane. The star is at the origin, the closest point is on the positive x axis, and the body goes counterclockwise. A time is any Int, counted in ticks, and you choose how long a tick is.
 
 | Call | What it gives |
 |-|-|
@@ -163,7 +168,7 @@ The system says 380701
 At any one time, the orbit's distance and the system's distance from the parent are at most 1 unit apart if the semi-major axis is up to 2^54, and at most 3 beyond that. A slow body can take many ticks to cover a unit.
 
 ## Changing a body
-`change` gives a body a new parent, orbit and angles, which are 0 if they're left out. The parent may be the same one or another, even one that was added later. The body keeps its number, and whatever goes round it goes with it, each on its own orbit as before. A change holds for every date, past ones too. This is demo/ship.stet:
+`change` gives a body a new parent, orbit and angles, which are 0 if they're left out. The parent may be the same one or another, even one that was added later. The body keeps its number, and whatever goes round it goes with it, each on its own orbit as before. A change holds for every date, past ones too. It can't alter the system's velocity ticks, even if body 1 is the only body that was added. This is demo/ship.stet:
 
 ```stet
 // A ship flies from Earth to Mars with a probe beside it, in kilometers and seconds.
@@ -280,52 +285,44 @@ These are rough times from bench/main.stet on an AMD EPYC, with Wasm and JavaScr
 A time is reduced to its place in the period, and then to a binary angle with 63 bits to a turn. A table gives a first guess at the solution. Newton steps improve it inside a bracket that shrinks with every guess, and a step that would leave the bracket is replaced by halving. One step is usually enough. After eight, only halving is used, which fixes the limit on the work. Numbers have 62 bits after the point and products have 128 bits. The package has no floats, even in making the tables. Stet's own whole-number square root starts from one, but its answer is exact.
 
 ## What's proved
-The proofs don't show that a position, a velocity or a distance is close to the true one. That's only tested, as the next section says.
+These rules hold for every input. The next section says where each proof stops.
 
-No call panics or runs forever, whatever Ints it's given. Asking for a position, a distance, a state or a crossing never allocates.
+**Every call is safe.** No call panics or runs forever, whatever Ints it's given. Asking for a position, a distance, a state or a crossing never allocates. The solver tries at most 71 guesses, the search for a crossing tries at most 59 ticks, and a system's question solves at most 16 orbits.
 
-Of a lone orbit:
-- An orbit that was accepted has a position, a velocity and a distance at every date. `state_at` agrees with `position_at` and `distance_at`.
-- Times that are a whole number of periods apart give exactly the same position, velocity and distance. An Orbit has no call that changes it, so earlier questions can't matter.
-- The way back is the exact mirror image of the way out, in position, velocity and distance.
-- The body is never closer than at `periapsis_time`. Even after rounding, its distance never falls on the way out.
-- An element outside its range is refused, and the refusal names the first one in the table of supported orbits. With all of them in range, an orbit is accepted if its top speed is at most 2^62 - 2^16, and refused as `:speed` if that's over 2^62 + 1. That's by the textbook's formula, with pi to 18 decimal places.
-- `next_crossing` gives the first tick after `after` at which the body changes sides by `distance_at`, with the right direction. That tick is at most a period later, and the search for it tries at most 59 ticks.
-- `next_crossing` is none only if the body is on the same side at every date. It fails with `EndOfTime` only within a period of the largest Int, and only if no crossing is left before it.
+**An orbit never drifts.** One that was accepted has a position, a velocity and a distance at every date, and `state_at` agrees with the separate calls. Times that are a whole number of periods apart give exactly the same answers. No call changes an Orbit, so earlier questions can't matter. The way back is the exact mirror image of the way out. The body is never closer than at `periapsis_time`, and even after rounding, its distance never falls on the way out.
 
-Of the solver:
-- The orbit's eccentricity and the time's angle are each turned into binary to within the last bit.
-- It tries at most 71 guesses, and never gives up. Its answer meets the package's own form of Kepler's equation to within 2^-62 of a turn, or else is within one last bit of the solution. That this form is right, with its sine and its pi, is only tested.
-- No guess leaves the bracket, and a step that would is replaced by the midpoint. That the steps are Newton's, and are good ones, is only tested.
+**No crossing is skipped.** `next_crossing` gives the first later tick at which the body changes sides by `distance_at`, with the right direction, and that tick is at most a period later. It gives none only if the body is on the same side at every date. It fails with `EndOfTime` only within a period of the largest Int, when no crossing is left before it.
 
-Of a system, after any additions and changes:
-- Every body has a position, a velocity and a distance from every other, at every date. A question fails only for a number that's no body's. However many bodies there are, it solves at most 16 orbits.
-- The three questions agree, and the distance is the position's length to the nearest unit.
-- A seen from B, plus B seen from C, is exactly A seen from C, in position and velocity.
-- Seen from its parent, a body has exactly the same state after any whole number of its periods, or with angles that are whole turns apart. With all angles 0, it has exactly its lone orbit's position and velocity, with z 0.
-- An added body gets the next number, reads back as it was given, and changes no answer about the others.
-- A changed body reads back as it was given, and the count and every other body read back as before. Seen from its parent, it has exactly the state of a body that was added with that orbit and those angles.
-- A change alters no answer between two bodies that both stay behind, or that both go with the changed body.
-- An addition or a change is refused exactly when a reason in its table applies to the system as it then is, and the first such reason is named. For `:speed`, that's by the top speeds as the package works them out. That their sum is within one part in 2^46 of the true one is only tested.
-- A refused addition or change changes nothing.
-- Its save has the numbers listed above, and always loads. The loaded system has the same count and the same bodies, gives the same answers, and has the same reason, or none, to refuse any addition or change.
-- Any other list of numbers is refused. Which reason is given is only tested.
+**The solver always finishes.** The eccentricity and the time's angle are turned into binary to within the last bit. The answer meets the package's own form of Kepler's equation to within 2^-62 of a turn, or else is within one last bit of its solution. No guess leaves the bracket, and a step that would is replaced by the midpoint.
 
-The rules are the claims in orbits.stet, crossing.stet, systems.stet, changes.stet, saves.stet, laws.stet and src/kepler.stet, and the reasons are in proofs/ and src/proofs/. The solver's tables of sines and of first guesses aren't proved right. The build checks each entry for just what the proofs need.
+**Refusals follow the tables.** An orbit, an addition or a change is refused exactly when a reason in its table applies, and the first such reason is named. A system is judged as it then is, and a refusal changes nothing. Rounding blurs a lone orbit's limit on speed: a top speed of up to 2^62 - 2^16 is accepted, and one over 2^62 + 1 is refused. That's by the textbook's formula, with pi to 18 decimal places.
 
-### Proofs in your own program
+**A system's answers fit together,** after any additions and changes. A question fails only for a number that's no body's. The three questions agree, and the distance is the position's length to the nearest unit. A seen from B, plus B seen from C, is exactly A seen from C, in position and velocity. Seen from its parent, a body has exactly the same state after any whole number of its periods, or with angles that are whole turns apart. With all angles 0, it has exactly its lone orbit's position and velocity, with z 0.
+
+**Adding or changing a body disturbs nothing else.** The body reads back as it was given, and every other body reads back as before. An added body gets the next number, and changes no answer about the others. A change keeps the count, and alters no answer between two bodies that both stay behind, or that both go with the changed body. Seen from its parent, a changed body has exactly the state of one that was added with that orbit and those angles.
+
+**Every save loads.** A save has the numbers listed above. The loaded system has the same count and the same bodies, gives the same answers, and has the same reason, or none, to refuse any addition or change. A list of numbers that's no system's save is refused.
+
+`stet prove` lists one assumption: that `sqrt_of_ratio` returns where a claim on every Orbit calls it. `Orbit.new` makes the same two calls, and is proved to end without a panic.
+
+The rules are the claims in the .stet files beside this page and in src/kepler.stet. specs/ defines their terms, and proofs/ and src/proofs/ give the reasons.
+
+## What's only tested
+**Accuracy.** No proof shows that a position, a velocity or a distance is close to the true one. The bounds above are tested against a slow 90-bit model, on generated orbits and angles and at the limits of every range. Those tests cover the formulas that turn the solver's answer into a state, that the body goes counterclockwise, and the order and direction of the three turns. The gap between an orbit's distance and a system's is tested on the same kinds of orbit.
+
+**The solver's mathematics.** It's only tested that the package's form of Kepler's equation is right, with its sine and its pi, and that the steps are Newton's and are good ones. The tables of sines and of first guesses aren't proved right. The build checks each entry for just what the proofs need.
+
+**Some details of refusals.** A system's limit on speed is proved for the top speeds as the package works them out, and it's only tested that their sum is within one part in 2^46 of the true one. Which reason a damaged save is given is only tested, and so are the words of each failure's message.
+
+**The same bits everywhere.** Tests pin hashes of the answers at the limits, for 3,000 orbits of every size, shape and period, and for 100 systems. test/targets.sh runs them as optimized native code, Wasm and JavaScript. No processor but x86-64 has been tried.
+
+**What changes and saves cost.** One test has 200,000 ships burn within its time limit, and another saves and loads as many. bench/main.stet times a change beside an addition.
+
+**That a game can be released,** whichever calls it makes. slow/each_call.sh releases games that make just one call each. test/releases.sh releases every example on this page, and checks that it prints what's shown.
+
+## Proofs in your own game
 - To prove that your own function can't panic in this package, give it `claim never panics`.
 - You can use `must terminate` and `must only panic explicitly`, but not `must not panic`. Stet 55 refuses that one, and names overflow checks that only the package's claims rule out.
 - Your own claims can rest on the laws in laws.stet, and on the claims of `next_crossing`, `add`, `change`, `save` and `load`, whether or not your code makes those calls. If Stet says that a call isn't known to return, have your function make each call that the law compares.
 
-tests/callers/ has examples, which slow/each_claim.sh proves one at a time, each in a new project.
-
-## What's only tested
-- The accuracy above, against a slow 90-bit model, on generated orbits and at the limits of every range. That includes the formulas that turn the solver's answer into a position, a velocity and a distance, and that the body goes counterclockwise.
-- The accuracy of turned orbits, against the same model. That includes the order and the direction of the three turns.
-- How far apart an orbit's distance and a system's can be, on generated orbits and angles and at the limits.
-- What a change costs. One test has 200,000 ships burn within its time limit, and bench/main.stet times a change beside an addition.
-- What saving and loading cost. One test does both for 200,000 ships within its time limit.
-- The words of each failure's message.
-- That a game can be released whichever calls it makes. For each call, slow/each_call.sh releases a game that makes no other: plain, with `must terminate`, and with claims that cite every law. test/releases.sh releases this page's examples.
-- That the bits are the same everywhere. Tests pin hashes of the answers, for the limits and for 3,000 orbits of every size, shape and period, and for 100 systems. test/targets.sh runs them as optimized native code, Wasm and JavaScript. No processor but x86-64 has been tried.
+tests/callers/own_claims.stet has an example for each law.
