@@ -4,7 +4,7 @@
 part of orbits
 
 // A body's nine numbers, in order.
-type Field =
+spec type Field =
   | parent
   | semi_major_axis
   | eccentricity
