@@ -26,7 +26,9 @@ pub type Moons { links: List<Links>, seats: ProofOnly<List<Seat>> }
     every other in 1..@links.size { skips_no_sibling(@links, @seats, body, other) }
   }
 
-pub fn Moons.count(self) -> Int { @links.size }
+// A plain `require` may run, so it can't call this, and says `@links.size` instead. As an ordinary
+// function, this would make a game's proofs longer.
+pub spec fn Moons.count(self) -> Int { @links.size }
 
 pub spec fn Moons.parent_of(self, number: Int) -> Int {
   require 0 <= number < @count()
@@ -43,7 +45,7 @@ pub fn Moons.new() -> Moons {
 
 // Adds a body, which gets the next number.
 pub fn Moons.add(edit self, parent: Int) {
-  require 0 <= parent < @count()
+  require 0 <= parent < @links.size
   claim @count() == (old self).count() + 1 and @parent_of(@count() - 1) == parent
   claim every other in 1..(old self).count() { @parent_of(other) == (old self).parent_of(other) }
 
@@ -55,7 +57,7 @@ pub fn Moons.add(edit self, parent: Int) {
 
 // Gives a body another parent. It keeps its own moons.
 pub fn Moons.move(edit self, number: Int, parent: Int) {
-  require 0 < number < @count(), 0 <= parent < @count(), parent != number
+  require 0 < number < @links.size, 0 <= parent < @links.size, parent != number
   claim @count() == (old self).count() and @parent_of(number) == parent
   claim every other in 1..@count() {
     other == number or @parent_of(other) == (old self).parent_of(other)

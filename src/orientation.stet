@@ -18,13 +18,11 @@ type Cosine = Int where -one / 8 * 9 <= it <= one / 8 * 9
 pub type Axis { x: Cosine, y: Cosine }
   claim square_length(@x, @y) <= percent(104)
 
-// An axis that hasn't been through its last turn, and so has been rounded less.
-type Unturned { x: Cosine, y: Cosine }
-  claim is_barely_stretched(@x, @y)
-
-// An angle, as its cosine and sine.
-type Turn { cos: Cosine, sin: Cosine }
-  claim is_barely_stretched(@cos, @sin)
+// A vector that's at most about 1 long, and has been rounded less than an Axis. It's either an axis
+// before its last turn, or an angle, with the cosine in x and the sine in y. A second type for
+// angles would make a game's proofs longer, and some of those are near the prover's limit.
+type ShortVector { x: Cosine, y: Cosine }
+  claim @x.abs() <= one and @y.abs() <= one and square_length(@x, @y) <= percent(101)
 
 // The three axes of space, as seen in an orbit's plane.
 pub data Orientation { x: Axis, y: Axis, z: Axis }
@@ -32,11 +30,12 @@ pub data Orientation { x: Axis, y: Axis, z: Axis }
 // The orbit is turned about z by the argument, about x by the inclination, and about z by the node.
 // So each axis is taken back through those turns, starting with the last.
 pub fn Orientation.new(inclination: Int, node: Int, argument: Int) -> Orientation {
-  (tilt, swing, spin) = (Turn(inclination), Turn(node), Turn(argument))
+  (tilt, swing, spin) =
+    (unit_vector_at(inclination), unit_vector_at(node), unit_vector_at(argument))
   Orientation {
-    x: Unturned { x: swing.cos, y: -swing.sin }.foreshortened(tilt).turned_back(spin),
-    y: Unturned { x: swing.sin, y: swing.cos }.foreshortened(tilt).turned_back(spin),
-    z: Unturned { x: 0, y: tilt.sin }.turned_back(spin),
+    x: ShortVector { x: swing.x, y: -swing.y }.foreshortened(tilt).turned_back(spin),
+    y: ShortVector { x: swing.y, y: swing.x }.foreshortened(tilt).turned_back(spin),
+    z: ShortVector { x: 0, y: tilt.y }.turned_back(spin),
   }
 }
 
@@ -51,7 +50,7 @@ pub fn Axis.coordinate(self, x: Fixed, y: Fixed) -> i128 {
 }
 
 // The cosine and sine are exact at every right angle.
-fn Turn.new(billionths: Int) -> Turn {
+fn unit_vector_at(billionths: Int) -> ShortVector {
   in_turn = billionths.floor_mod(4 * right_angle)
   (quarters, rest) = (in_turn / right_angle, in_turn % right_angle)
 
@@ -59,25 +58,24 @@ fn Turn.new(billionths: Int) -> Turn {
   halves = angle.halves(fixed.div(rest, right_angle))
   proof angle.halves_are_short(fixed.div(rest, right_angle))
   match quarters {
-    0 => Turn { cos: halves.cos, sin: halves.sin }
-    1 => Turn { cos: -halves.sin, sin: halves.cos }
-    2 => Turn { cos: -halves.cos, sin: -halves.sin }
-    else => Turn { cos: halves.sin, sin: -halves.cos }
+    0 => ShortVector { x: halves.cos, y: halves.sin }
+    1 => ShortVector { x: -halves.sin, y: halves.cos }
+    2 => ShortVector { x: -halves.cos, y: -halves.sin }
+    else => ShortVector { x: halves.sin, y: -halves.cos }
   }
 }
 
-// Where the turn takes the x axis.
-fn Turn.axis(self) -> Axis { Axis { x: @cos, y: @sin } }
+fn ShortVector.axis(self) -> Axis { Axis { x: @x, y: @y } }
 
 // The shadow on a plane that's tilted about x.
-fn Unturned.foreshortened(self, tilt: Turn) -> Unturned {
+fn ShortVector.foreshortened(self, tilt: ShortVector) -> ShortVector {
   y = tilt.axis().coordinate(@y, 0)
-  proof product_grows(tilt.cos.abs(), @y.abs(), one, @y.abs())
+  proof product_grows(tilt.x.abs(), @y.abs(), one, @y.abs())
   proof product_grows(y.abs(), y.abs(), @y.abs(), @y.abs())
-  Unturned { x: @x, y: Int(y) }
+  ShortVector { x: @x, y: Int(y) }
 }
 
-fn Unturned.turned_back(self, spin: Turn) -> Axis {
+fn ShortVector.turned_back(self, spin: ShortVector) -> Axis {
   turn = spin.axis()
   proof turning_keeps_length(
     @x,
@@ -91,10 +89,6 @@ fn Unturned.turned_back(self, spin: Turn) -> Axis {
 }
 
 pub spec fn square_length(x: Int, y: Int) -> Int { x * x + y * y }
-
-spec fn is_barely_stretched(x: Int, y: Int) -> Bool {
-  x.abs() <= one and y.abs() <= one and square_length(x, y) <= percent(101)
-}
 
 // A share of a unit vector's square length.
 spec fn percent(count: Int) -> Int { one / 100 * count * one }

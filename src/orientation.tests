@@ -14,8 +14,8 @@ const known: List<(Int, Int, Int)> = [
 
 test "cosines and sines are within two units of mpmath's" {
   for (billionths, cos, sin) in known {
-    expect (Turn(billionths).cos - cos).abs() <= 2
-    expect (Turn(billionths).sin - sin).abs() <= 2
+    expect (unit_vector_at(billionths).x - cos).abs() <= 2
+    expect (unit_vector_at(billionths).y - sin).abs() <= 2
   }
 }
 
