@@ -12,7 +12,13 @@ pub proof fn periods_repeat(orbit: Orbit, time: Time, later: Time, revolutions: 
   claim orbit.distance_at(later) == orbit.distance_at(time)
   claim orbit.state_at(later) == orbit.state_at(time)
 
+  // This is why, and it keeps a game's proof short.
+  claim orbit.phase_at(later) == orbit.phase_at(time)
+
   prove later.floor_mod(period) == time.floor_mod(period)
+
+  // The three answers follow from this, which a game's proof is slow to find for itself.
+  prove orbit.phase_at(later) == orbit.phase_at(time)
 }
 
 // Seen from its parent, a body has exactly the same state after any whole number of its periods.

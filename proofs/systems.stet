@@ -94,4 +94,10 @@ proof fn parent_sees_one_orbit(system: System, number: Int, body: Body, time: Ti
   require system.holds(number, body)
 
   claim state.position == motion.position and state.velocity == motion.velocity
+
+  // A game proves this lemma again, and without these steps it's at the prover's limit.
+  satellite = system.satellites[number - 1]
+  prove 0 <= body.parent < system.count() and satellite.orientation == body.angles.orientation()
+  prove satellite.motion_at(time) == motion
+  prove system.from_star(number, time) == system.from_star(body.parent, time).plus(motion.exact())
 }
