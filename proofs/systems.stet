@@ -95,9 +95,6 @@ proof fn parent_sees_one_orbit(system: System, number: Int, body: Body, time: Ti
 
   claim state.position == motion.position and state.velocity == motion.velocity
 
-  // A game proves this lemma again, and without these steps it's at the prover's limit.
-  satellite = system.satellites[number - 1]
-  prove 0 <= body.parent < system.count() and satellite.orientation == body.angles.orientation()
-  prove satellite.motion_at(time) == motion
+  // A game proves this lemma again, and without this step it's at the prover's limit.
   prove system.from_star(number, time) == system.from_star(body.parent, time).plus(motion.exact())
 }
